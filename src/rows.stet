@@ -1,0 +1,31 @@
+// Reads the rows of an input file, and says on which line a mistake is.
+import csv
+
+// A mistake in the input, worded for the user.
+pub data Refusal { message: Text }
+
+pub fn for_each<Row: csv.Csv + Owned>(text: Str, handle: fn(Row) fails Refusal) {
+  {
+    var reader = csv.named_reader(text, ',')
+
+    // Without this, an empty or unrelated file would pass for a table with no rows.
+    for column in csv.column_names<Row>() {
+      if not reader.names.has(column) {
+        fail Refusal { message: "the first line has no column named {column}" }
+      }
+    }
+
+    while reader.next() {
+      row = reader.decode<Row>(csv.RecordOptions { trim_cells: true })
+      handle(row) catch refusal {
+        fail Refusal { message: "line {reader.line}: {refusal.message}" }
+      }
+    }
+  } catch e {
+    fail match e {
+      Refusal(refusal) => refusal
+      csv.ParseError(problem) => Refusal { message: "{problem}" }
+      csv.RecordError(problem) => Refusal { message: "{problem}" }
+    }
+  }
+}

@@ -1,0 +1,23 @@
+data Pair { name: Text, value: Text }
+Pair is csv.Csv
+
+fn outcome(text: Str) -> Text {
+  var seen = ""
+  for_each<Pair>(text, pair => {
+    if pair.value == "bad" { fail Refusal { message: "that's bad" } }
+    seen.add("{pair.name}={pair.value};")
+  }) catch refusal {
+    return refusal.message
+  }
+
+  seen
+}
+
+test outcome {
+  "name,value\n"                          => ""
+  "value,note,name\r\n 1 ,x,\"a, b\"\r\n" => "a, b=1;"
+  "name,value\na,1\n\nb,bad\n"            => "line 4: that's bad"
+  ""                                      => "the first line has no column named name"
+  "name;value\n"                          => "the first line has no column named name"
+  "name,value\na,1,500\n"                 => "a row has a different number of cells than the header, on line 2"
+}
