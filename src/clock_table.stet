@@ -17,25 +17,98 @@ pub fn Span.has(self, hour: Hour) -> Bool { @start <= hour < @end }
 data Change { at: Hour, offset: Int }
 
 // These two conditions are what give every day 23, 24 or 25 hours.
+spec fn follows(earlier: Change, later: Change) -> Bool {
+  later.at >= earlier.at + 48 and later.offset - earlier.offset is -1 | 1
+}
+
 fn can_follow(earlier: Change, later: Change) -> Bool {
+  claim result == follows(earlier, later)
+
   later.at >= earlier.at + 48 and (later.offset - earlier.offset).abs() == 1
 }
 
 pub type ClockTable { changes: List<Change> }
   claim @changes.size >= 2
+  claim every i in 1..@changes.size { follows(@changes[i - 1], @changes[i]) }
+
+// The position of the last of the first `count` changes that has happened by `hour`, or else 0.
+spec fn latest(changes: [Change], count: Int, hour: Int) -> Int {
+  claim 0 <= result < max(count, 1)
+  claim if count <= changes.size and result > 0 { changes[result].at <= hour }
+  claim if count <= changes.size {
+    every i in result + 1..count { hour < changes[i].at }
+  }
+
+  if count <= 1 or count > changes.size { return 0 }
+  if changes[count - 1].at <= hour { count - 1 } else { latest(changes, count - 1, hour) }
+}
+
+// What the table says that the clock shows as `hour` begins.
+pub spec fn ClockTable.shows(self, hour: Int) -> Int {
+  hour + @changes[latest(@changes, @changes.size, hour)].offset
+}
+
+proof fn changes_are_in_order(clock: ClockTable) {
+  claim every i in 0..clock.changes.size {
+    every j in i + 1..clock.changes.size { clock.changes[i].at + 48 <= clock.changes[j].at }
+  }
+}
+
+proof fn at_most_one_change(clock: ClockTable, a: Int, b: Int) {
+  require a <= b <= a + 48
+  claim b - a - 1 <= clock.shows(b) - clock.shows(a) <= b - a + 1
+
+  changes_are_in_order(clock)
+}
+
+proof fn never_runs_backward(clock: ClockTable, a: Int, b: Int) {
+  require a <= b
+  claim clock.shows(a) <= clock.shows(b)
+  claim if b >= a + 2 { clock.shows(a) < clock.shows(b) }
+  decreases b - a
+
+  if b <= a + 2 {
+    at_most_one_change(clock, a, b)
+  } else {
+    at_most_one_change(clock, b - 1, b)
+    never_runs_backward(clock, a, b - 1)
+  }
+}
 
 fn ClockTable.offset(self, hour: Hour) -> Int {
+  claim hour + result == @shows(hour)
+
+  proof changes_are_in_order(self)
   @changes[max(@changes.partition_point(change => change.at <= hour) - 1, 0)].offset
 }
 
 // What the clock shows as the hour begins.
-pub fn ClockTable.wall(self, hour: Hour) -> WallHour { WallHour(hour + @offset(hour)) }
+pub fn ClockTable.wall(self, hour: Hour) -> WallHour {
+  claim Int(result) == @shows(hour)
+
+  WallHour(hour + @offset(hour))
+}
 
 // Returns the first hour at which the clock shows `wall` or later.
 fn ClockTable.first_hour_from(self, wall: WallHour) -> Hour {
+  claim every hour: Int { (hour >= result) == (@shows(hour) >= Int(wall)) }
+
   var hour = Int(wall) - @offset(Int(wall))
   while @wall(hour) >= wall { hour -= 1 }
-  while @wall(hour) < wall { hour += 1 }
+  while @wall(hour) < wall {
+    invariant @shows(hour - 1) < Int(wall) or @shows(hour) < Int(wall)
+
+    hour += 1
+  }
+
+  prove every other: Int { (other >= hour) == (@shows(other) >= Int(wall)) } by {
+    if other >= hour {
+      never_runs_backward(self, hour, other)
+    } else {
+      never_runs_backward(self, other, hour - 1)
+    }
+  }
+
   hour
 }
 
@@ -54,12 +127,38 @@ pub table Problem | message: Str {
   not_repeated    | "has a mark, but that hour comes only once"
 }
 
+pub spec fn ClockTable.mark_for(self, hour: Int) -> Mark? {
+  if @shows(hour + 1) == @shows(hour) { return :first }
+  if @shows(hour - 1) == @shows(hour) { :second } else { none }
+}
+
 pub fn ClockTable.resolve(self, local: LocalHour) -> Hour {
+  spec wall = Int(local.wall)
+  claim if succeeds { @shows(result) == wall and @mark_for(result) == local.mark }
+
+  // With no mark, no other hour could have been meant.
+  claim if succeeds and local.mark is none {
+    every other: Int { other == result or @shows(other) != wall }
+  }
+
+  // Every hour that the table covers can be named.
+  claim every hour: Int {
+    if @covers(local.wall.day()) and @shows(hour) == wall and @mark_for(hour) == local.mark {
+      succeeds and result == hour
+    }
+  }
+
   if not @covers(local.wall.day()) { fail Problem.not_covered }
   hour = @first_hour_from(local.wall)
   if @wall(hour) != local.wall { fail Problem.skipped }
 
   is_repeated = @wall(hour + 1) == local.wall
+  prove every other: Int {
+    if other >= hour + 2 { @shows(other) > @shows(hour) }
+  } by {
+    if other >= hour + 2 { never_runs_backward(self, hour, other) }
+  }
+
   mark = local.mark else {
     if is_repeated { fail Problem.unmarked }
     return hour
@@ -71,6 +170,8 @@ pub fn ClockTable.resolve(self, local: LocalHour) -> Hour {
 
 // Returns the hour as a user writes it, with a mark if it needs one.
 pub fn ClockTable.local(self, hour: Hour) -> LocalHour {
+  claim Int(result.wall) == @shows(hour) and result.mark == @mark_for(hour)
+
   wall = @wall(hour)
   if @wall(hour + 1) == wall { return LocalHour { wall, mark: :first } }
   if @wall(hour - 1) == wall { return LocalHour { wall, mark: :second } }
@@ -78,11 +179,20 @@ pub fn ClockTable.local(self, hour: Hour) -> LocalHour {
 }
 
 fn ClockTable.days(self, first: Day, end: Day) -> Span {
-  if not (@covers(first) and @covers(end - 1)) { fail Problem.not_covered }
-  Span {
-    start: @first_hour_from(calendar.midnight(first)),
-    end: @first_hour_from(calendar.midnight(end)),
+  claim fails == not (@covers(first) and @covers(end - 1))
+  claim if succeeds {
+    every hour: Int {
+      (result.start <= hour < result.end) == (24 * first <= @shows(hour) < 24 * end)
+    }
   }
+
+  claim if succeeds and end == first + 1 { 23 <= result.end - result.start <= 25 }
+
+  if not (@covers(first) and @covers(end - 1)) { fail Problem.not_covered }
+  start = @first_hour_from(calendar.midnight(first))
+  proof at_most_one_change(self, start - 1, start + 22)
+  proof at_most_one_change(self, start, start + 25)
+  Span { start, end: @first_hour_from(calendar.midnight(end)) }
 }
 
 fn ClockTable.span(self, period: Period) -> Span {
