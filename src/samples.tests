@@ -1,5 +1,8 @@
 // Inputs that several modules' tests share.
+import ./book
 import ./clock_table { ClockTable }
+import ./peak
+import ./trade { Trade }
 
 pub const german_changes = """
   utc,offset
@@ -10,3 +13,11 @@ pub const german_changes = """
   """
 
 pub fn germany() -> ClockTable { clock_table.read(german_changes) }
+
+pub const weekday_peak = "days,from,to\nMon-Fri,08:00,20:00\n"
+
+pub const trades_header = "id,counterparty,side,period,load,kwh\n"
+
+pub fn trades(rows: Str) -> List<Trade> {
+  book.read(trades_header + rows, germany(), peak.read(weekday_peak))
+}

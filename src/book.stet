@@ -1,0 +1,61 @@
+// Reads the file of trades.
+import csv
+import ./clock_table { ClockTable, Hour }
+import ./peak { PeakHours }
+import ./rows { Refusal }
+import ./trade { Hours, Side, Total, Trade, max_kwh }
+
+type Load = base | peak | offpeak
+
+data Row { id: Text, counterparty: Text, side: Side, period: Text, load: Load, kwh: Text }
+Row is csv.Csv
+
+fn delivery_hours(period: Str, load: Load, clock: ClockTable, peak_hours: PeakHours?) -> Hours {
+  span = clock.read_period(period)
+  var hours = List<Hour>()
+  for hour in span.start..span.end { hours.push(hour) }
+  if load is not :base {
+    some(defined) = peak_hours
+      else fail Refusal { message: "{load.name} load needs the peak hours, from --peak" }
+    hours.retain(hour => defined.has(clock.wall(hour)) == (load is :peak))
+  }
+
+  if hours.is_empty() {
+    fail Refusal { message: "{period} has no {load.name} hours" }
+  }
+
+  hours
+}
+
+fn read_total(text: Str) -> Total? { Total.of(try text.to_int()) }
+
+pub fn read(text: Str, clock: ClockTable, peak_hours: PeakHours?) -> List<Trade> {
+  var trades = List<Trade>(), ids = Set<Text>(), volume = 0
+  var products = Map<(Text, Load), Frozen<Hours>>()
+  rows.for_each<Row>(text, row => {
+    id = rows.name("id", row.id)
+    if ids.has(id) {
+      fail Refusal { message: "there's already a trade with the id {id}" }
+    }
+
+    ids.add(id)
+
+    counterparty = rows.name("counterparty", row.counterparty)
+    total = read_total(row.kwh)
+      else fail Refusal { message: "\"{row.kwh}\" isn't a whole number of kWh from 1 to 10^18" }
+
+    // This keeps any net of the trades from overflowing.
+    volume += total
+    if volume > max_kwh {
+      fail Refusal { message: "the trades add up to more than 10^18 kWh" }
+    }
+
+    hours = products.get_or_insert_by(
+      (row.period, row.load),
+      () => Frozen.of(delivery_hours(row.period, row.load, clock, peak_hours)),
+    )
+    trades.push(Trade { id, counterparty, side: row.side, total, hours })
+  })
+
+  trades
+}
