@@ -16,7 +16,9 @@ data Options {
 }
 
 type Command =
-  | hours(trades: cli.File)  // list each trade's delivery hours
+  | hours(trades: cli.File)     // list each trade's delivery hours
+  | net(trades: cli.File)       // list the net with each counterparty, by the hour
+  | position(trades: cli.File)  // list the net of all trades, by the hour
 
 Options is cli.Cli { command as "COMMAND" }
 
@@ -32,9 +34,14 @@ fn read_file<T: Owned>(file: cli.File, parse: fn(Str) -> T fails Refusal) -> T {
 fn run(options: Options) -> u8 {
   clock = read_file(options.clock, text => clock_table.read(text))
   peak_hours = options.peak.map(file => read_file(file, text => peak.read(text)))
-  :hours(trades_file) = options.command
+  :hours(trades_file) | :net(trades_file) | :position(trades_file) = options.command
   trades = read_file(trades_file, text => book.read(text, clock, peak_hours))
-  io.with_stdout(add => listings.write_hours(trades, clock, add))
+  io.with_stdout(add => match options.command {
+    :hours(_) => listings.write_hours(trades, clock, add)
+    :net(_) => listings.write_net(trades, clock, add)
+    :position(_) => listings.write_position(trades, clock, add)
+  })
+
   0
 }
 

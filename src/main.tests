@@ -45,3 +45,26 @@ test "a refusal names its file and line, and prints no hours" with scenarios {
     expect run_command("hours trades").exit_code == 2
   })
 }
+
+const hourly_trades = """
+  1,Nord,buy,2027-10-31 02:00B,base,50
+  2,Süd,sell,2027-10-31 02:00B,base,20
+  3,Nord,sell,2027-10-31 02:00B,base,5
+  4,Nord,buy,2027-10-31 02:00A,base,7
+  5,Süd,sell,2027-10-31 02:00A,base,7
+  """
+
+test "net keeps counterparties apart, and position adds them up" with scenarios {
+  with_trades(hourly_trades, () => {
+    expect powerhours("net trades").stdout == """
+      counterparty,hour,kwh
+      Nord,2027-10-31 02:00A,7
+      Nord,2027-10-31 02:00B,45
+      Süd,2027-10-31 02:00A,-7
+      Süd,2027-10-31 02:00B,-20
+
+      """
+    expect powerhours("position trades")
+      == CommandResult { stdout: "hour,kwh\n2027-10-31 02:00A,0\n2027-10-31 02:00B,25\n" }
+  })
+}

@@ -21,6 +21,11 @@ pub spec fn Trade.signed(self, kwh: Int) -> Int {
 }
 
 // Every hour gets the same, and the earliest hours get one each of what's left over.
+pub spec fn Trade.delivers(self, hour: Int) -> Int {
+  position = @hours.find(hour) else return 0
+  @signed(@total / @hours.size + if position < @total % @hours.size { 1 } else { 0 })
+}
+
 fn Trade.share(self, position: Int) -> Int {
   kwh = @total / @hours.size + if position < @total % @hours.size { 1 } else { 0 }
   if @side is :buy { kwh } else { -kwh }
@@ -29,6 +34,7 @@ fn Trade.share(self, position: Int) -> Int {
 pub fn Trade.deliveries(self) -> List<Delivery> {
   claim result.sum(delivery => delivery.kwh) == @signed(@total)
   claim result.size == @hours.size and every i, hour in @hours { result[i].hour == hour }
+  claim every delivery in result { delivery.kwh == @delivers(delivery.hour) }
 
   // No hour runs against the trade, or is a whole kilowatt-hour away from an even share.
   claim every delivery in result {
