@@ -1,0 +1,67 @@
+// Finds where two profiles differ.
+import ./clock_table { Hour, Span }
+import ./profile { Profile }
+
+// Consecutive hours, in each of which their quantity is `gap` more than ours.
+pub data Run { span: Span, gap: Int }
+
+pub spec fn gap_at(ours: Profile, theirs: Profile, hour: Hour) -> Int {
+  theirs.at(hour) - ours.at(hour)
+}
+
+spec fn is_true(run: Run, ours: Profile, theirs: Profile) -> Bool {
+  run.gap != 0
+    and run.span.start < run.span.end
+    and every hour in run.span.start..run.span.end { gap_at(ours, theirs, hour) == run.gap }
+}
+
+// Two runs don't overlap, and couldn't have been one.
+spec fn is_before(earlier: Run, later: Run) -> Bool {
+  earlier.span.end < later.span.start
+    or (earlier.span.end == later.span.start and earlier.gap != later.gap)
+}
+
+fn listed_hours(ours: Profile, theirs: Profile) -> List<Hour> {
+  claim every hour: Hour {
+    if ours.kwh.has(hour) or theirs.kwh.has(hour) { result.has(hour) }
+  }
+
+  claim every i in 1..result.size { result[i - 1] < result[i] }
+
+  var hours = (ours.kwh.keys() + theirs.kwh.keys()).sorted()
+  hours.dedup()
+  hours
+}
+
+pub fn between(ours: Profile, theirs: Profile) -> List<Run> {
+  claim every run in result { is_true(run, ours, theirs) }
+  claim every i in 1..result.size { is_before(result[i - 1], result[i]) }
+  claim every hour: Hour {
+    if gap_at(ours, theirs, hour) != 0 {
+      any run in result { run.span.has(hour) }
+    }
+  }
+
+  var runs = List<Run>()
+  hours = listed_hours(ours, theirs)
+  for done, hour in hours {
+    invariant every run in runs { is_true(run, ours, theirs) }
+    invariant every i in 1..runs.size { is_before(runs[i - 1], runs[i]) }
+    invariant runs.size == 0 or (done > 0 and runs[runs.size - 1].span.end <= hours[done - 1] + 1)
+    invariant every seen in hours[..done] {
+      if gap_at(ours, theirs, seen) != 0 {
+        any run in runs { run.span.has(seen) }
+      }
+    }
+
+    gap = theirs.at(hour) - ours.at(hour)
+    if gap == 0 { continue }
+    if edit runs.last() is some(run) and run.span.end == hour and run.gap == gap {
+      run.span.end += 1
+    } else {
+      runs.push(Run { span: Span { start: hour, end: hour + 1 }, gap })
+    }
+  }
+
+  runs
+}

@@ -1,0 +1,28 @@
+// Hour 0 gets the first quantity, and so on. `none` leaves an hour unlisted.
+fn profile_of(quantities: [Int?]) -> Profile {
+  var profile = Profile {}
+  for hour, quantity in reverse quantities {
+    if quantity is some(kwh) { profile.kwh[hour] = kwh }
+  }
+
+  profile
+}
+
+fn described(ours: [Int?], theirs: [Int?]) -> Text {
+  found = between(profile_of(ours), profile_of(theirs))
+  found.map(run => "{run.span.start}..{run.span.end}: {run.gap}").join(", ")
+}
+
+test "a run lasts while the difference stays the same" {
+  expect described([5, 6, 7, 7], [4, 5, 6, 9]) == "0..3: -1, 3..4: 2"
+}
+
+test "an hour that agrees, or that nobody lists, ends a run" {
+  expect described([5, 5, 5], [4, 5, 4]) == "0..1: -1, 2..3: -1"
+  expect described([5, none, 5], [4, none, 4]) == "0..1: -1, 2..3: -1"
+}
+
+test "an hour that only one side lists is compared with zero" {
+  expect described([5, none, 0, none], [none, 3, none, 0]) == "0..1: -5, 1..2: 3"
+  expect described([], []) == ""
+}
