@@ -3,10 +3,14 @@ import cli
 import io
 import system
 import ./book
-import ./clock_table
+import ./clock_table { ClockTable }
+import ./findings
 import ./listings
 import ./peak
+import ./report
 import ./rows { Refusal }
+import ./schedules { Schedules }
+import ./trade { Trade }
 
 // Expands electricity trades into delivery hours, and finds where a schedule disagrees.
 data Options {
@@ -16,12 +20,16 @@ data Options {
 }
 
 type Command =
-  | hours(trades: cli.File)     // list each trade's delivery hours
-  | net(trades: cli.File)       // list the net with each counterparty, by the hour
-  | position(trades: cli.File)  // list the net of all trades, by the hour
+  | hours(trades: cli.File)                    // list each trade's delivery hours
+  | net(trades: cli.File)                      // list the net with each counterparty, by the hour
+  | position(trades: cli.File)                 // list the net of all trades, by the hour
+  | check(trades: cli.File, schedules: Files)  // compare the net with the schedules
+
+type Files = List<cli.File> where it.size > 0, "needs at least one file"
 
 Options is cli.Cli { command as "COMMAND" }
 
+const differs: u8 = 1
 const refused: u8 = 2
 
 // Passes a file's text to `parse`, and adds the file's name to any complaint.
@@ -30,17 +38,29 @@ fn read_file<T: Owned>(file: cli.File, parse: fn(Str) -> T fails Refusal) -> T {
   parse(text) catch refusal { fail Refusal { message: "{file.text()}: {refusal.message}" } }
 }
 
+fn check(trades: [Trade], files: [cli.File], clock: ClockTable) -> u8 {
+  var received = Schedules.new()
+  for file in files { read_file(file, text => received.read(text, clock)) }
+  found = findings.compare_all(trades, received.by_counterparty)
+  io.with_stdout(add => for finding in found { add(report.describe(finding, clock)) })
+  if found.all(finding => finding.agrees()) { 0 } else { differs }
+}
+
 // All input is read before anything is printed, so a refusal never leaves half an answer.
 fn run(options: Options) -> u8 {
   clock = read_file(options.clock, text => clock_table.read(text))
   peak_hours = options.peak.map(file => read_file(file, text => peak.read(text)))
-  :hours(trades_file) | :net(trades_file) | :position(trades_file) = options.command
+  trades_file = match options.command {
+    :hours(file) | :net(file) | :position(file) | :check(file, _) => file
+  }
+
   trades = read_file(trades_file, text => book.read(text, clock, peak_hours))
-  io.with_stdout(add => match options.command {
-    :hours(_) => listings.write_hours(trades, clock, add)
-    :net(_) => listings.write_net(trades, clock, add)
-    :position(_) => listings.write_position(trades, clock, add)
-  })
+  match options.command {
+    :hours(_) => io.with_stdout(add => listings.write_hours(trades, clock, add))
+    :net(_) => io.with_stdout(add => listings.write_net(trades, clock, add))
+    :position(_) => io.with_stdout(add => listings.write_position(trades, clock, add))
+    :check(_, files) => return check(trades, files, clock)
+  }
 
   0
 }

@@ -68,3 +68,45 @@ test "net keeps counterparties apart, and position adds them up" with scenarios 
       == CommandResult { stdout: "hour,kwh\n2027-10-31 02:00A,0\n2027-10-31 02:00B,25\n" }
   })
 }
+
+fn check_against(schedule: Str) -> CommandResult {
+  write_file("schedule", "counterparty,hour,kwh\n{schedule}")
+  powerhours("check trades schedule")
+}
+
+test "our own net is a schedule that agrees" with scenarios {
+  with_trades(hourly_trades, () => {
+    write_file("net", powerhours("net trades").stdout)
+    expect powerhours("check trades net")
+      == CommandResult { stdout: "Nord: the schedule agrees\nSüd: the schedule agrees\n" }
+    expect powerhours("check trades net net")
+      == refusal("net: line 2: Nord's schedule already has 2027-10-31 02:00A")
+    expect powerhours("check trades").exit_code == 2
+  })
+}
+
+test "check reports runs, a missing schedule and a stranger's" with scenarios {
+  with_trades("{hourly_trades}\n6,West,buy,2027-Q1,base,9\n7,West,sell,2027-Q1,base,9", () => {
+    result = check_against("""
+      Nord,2027-10-31 02:00A,8
+      Nord,2027-10-31 02:00B,46
+      Ost,2027-01-01 00:00,-3
+      """)
+
+    expect result.exit_code == 1
+    expect result.stdout == """
+      Nord: the schedule differs in 2 hours
+        first hour         last hour          hours  our kWh  their kWh  each hour
+        2027-10-31 02:00A  2027-10-31 02:00B      2       52         54         +1
+      Ost: the schedule differs in 1 hour
+        first hour        last hour         hours  our kWh  their kWh  each hour
+        2027-01-01 00:00  2027-01-01 00:00      1        0         -3         -3
+      Süd: no schedule, but power is due in 2 hours
+        first hour         last hour          hours  our kWh  their kWh  each hour
+        2027-10-31 02:00A  2027-10-31 02:00A      1       -7          0         +7
+        2027-10-31 02:00B  2027-10-31 02:00B      1      -20          0        +20
+      West: no schedule, and nothing is due
+
+      """
+  })
+}

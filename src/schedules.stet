@@ -1,0 +1,39 @@
+// Reads the counterparties' schedules, from one file or several.
+import csv
+import ./clock_table { ClockTable }
+import ./profile { Profile }
+import ./rows { Refusal }
+import ./trade { max_kwh }
+
+pub type Schedules { pub readonly by_counterparty: Map<Text, Profile>, volume: Int }
+
+pub fn Schedules.new() -> Schedules { Schedules { by_counterparty: Map(), volume: 0 } }
+
+data Row { counterparty: Text, hour: Text, kwh: Text }
+Row is csv.Csv
+
+type Quantity = Int where -max_kwh <= it <= max_kwh
+
+fn read_quantity(text: Str) -> Quantity? { Quantity.of(try text.to_int()) }
+
+pub fn Schedules.read(edit self, text: Str, clock: ClockTable) {
+  rows.for_each<Row>(text, row => {
+    counterparty = rows.name("counterparty", row.counterparty)
+    hour = clock.read_hour(row.hour)
+    kwh = read_quantity(row.kwh)
+      else fail Refusal { message: "\"{row.kwh}\" isn't a whole number of kWh within ±10^18" }
+
+    // This keeps a run's total from overflowing.
+    @volume += kwh.abs()
+    if @volume > max_kwh {
+      fail Refusal { message: "the schedules add up to more than 10^18 kWh" }
+    }
+
+    edit schedule = @by_counterparty.get_or_insert(counterparty, Profile {})
+    if schedule.kwh.has(hour) {
+      fail Refusal { message: "{counterparty}'s schedule already has {row.hour}" }
+    }
+
+    schedule.kwh[hour] = kwh
+  })
+}
