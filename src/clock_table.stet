@@ -9,6 +9,8 @@ pub type Hour = Int
 // The hours from `start` up to, but not including, `end`.
 pub data Span { start: Hour, end: Hour }
 
+pub const all_time = Span { start: Int.min_value(), end: Int.max_value() }
+
 pub fn Span.size(self) -> Int { @end - @start }
 
 pub fn Span.has(self, hour: Hour) -> Bool { @start <= hour < @end }

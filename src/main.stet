@@ -3,7 +3,7 @@ import cli
 import io
 import system
 import ./book
-import ./clock_table { ClockTable }
+import ./clock_table { ClockTable, Span }
 import ./findings
 import ./listings
 import ./peak
@@ -20,10 +20,16 @@ data Options {
 }
 
 type Command =
-  | hours(trades: cli.File)                    // list each trade's delivery hours
-  | net(trades: cli.File)                      // list the net with each counterparty, by the hour
-  | position(trades: cli.File)                 // list the net of all trades, by the hour
-  | check(trades: cli.File, schedules: Files)  // compare the net with the schedules
+  | hours(trades: cli.File)  // list each trade's delivery hours
+  | net(trades: cli.File)  // list the net with each counterparty, by the hour
+  | position(trades: cli.File)  // list the net of all trades, by the hour
+  | check(trades: cli.File, schedules: Files, Check)  // compare the net with the schedules
+
+data Check {
+  period: Text?,  // compare only this quarter, month, day or hour
+}
+
+Check is cli.Cli { period as "--period PERIOD" }
 
 type Files = List<cli.File> where it.size > 0, "needs at least one file"
 
@@ -38,10 +44,17 @@ fn read_file<T: Owned>(file: cli.File, parse: fn(Str) -> T fails Refusal) -> T {
   parse(text) catch refusal { fail Refusal { message: "{file.text()}: {refusal.message}" } }
 }
 
-fn check(trades: [Trade], files: [cli.File], clock: ClockTable) -> u8 {
+fn compared_period(options: Check, clock: ClockTable) -> Span {
+  some(period) = options.period else return clock_table.all_time
+  clock.read_period(period) catch refusal {
+    fail Refusal { message: "--period: {refusal.message}" }
+  }
+}
+
+fn check(trades: [Trade], files: [cli.File], period: Span, clock: ClockTable) -> u8 {
   var received = Schedules.new()
   for file in files { read_file(file, text => received.read(text, clock)) }
-  found = findings.compare_all(trades, received.by_counterparty)
+  found = findings.compare_all(trades, received.by_counterparty, period)
   io.with_stdout(add => for finding in found { add(report.describe(finding, clock)) })
   if found.all(finding => finding.agrees()) { 0 } else { differs }
 }
@@ -51,7 +64,7 @@ fn run(options: Options) -> u8 {
   clock = read_file(options.clock, text => clock_table.read(text))
   peak_hours = options.peak.map(file => read_file(file, text => peak.read(text)))
   trades_file = match options.command {
-    :hours(file) | :net(file) | :position(file) | :check(file, _) => file
+    :hours(file) | :net(file) | :position(file) | :check(file, _, _) => file
   }
 
   trades = read_file(trades_file, text => book.read(text, clock, peak_hours))
@@ -59,7 +72,7 @@ fn run(options: Options) -> u8 {
     :hours(_) => io.with_stdout(add => listings.write_hours(trades, clock, add))
     :net(_) => io.with_stdout(add => listings.write_net(trades, clock, add))
     :position(_) => io.with_stdout(add => listings.write_position(trades, clock, add))
-    :check(_, files) => return check(trades, files, clock)
+    :check(_, files, limits) => return check(trades, files, compared_period(limits, clock), clock)
   }
 
   0

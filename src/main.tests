@@ -110,3 +110,16 @@ test "check reports runs, a missing schedule and a stranger's" with scenarios {
       """
   })
 }
+
+test "--period compares a short schedule with part of a long trade" with scenarios {
+  with_trades("Q1,Nord,buy,2027-Q4,base,22090", () => {
+    expect check_against("Nord,2027-10-31 02:00B,10\nNord,2027-11-01 00:00,3").stdout
+      .starts_with("Nord: the schedule differs in 2208 hours\n")
+    expect powerhours("check trades schedule --period '2027-10-31 02:00B'")
+      == CommandResult { stdout: "Nord: the schedule agrees\n" }
+    expect powerhours("check trades schedule --period 2027-10-31").stdout
+      .starts_with("Nord: the schedule differs in 24 hours\n")
+    expect powerhours("check trades schedule --period 2029-01")
+      == refusal("--period: 2029-01 isn't between the first and the last change in the clock table")
+  })
+}

@@ -30,7 +30,8 @@ fn run_table(finding: Finding, clock: ClockTable) -> Text {
 }
 
 fn headline(finding: Finding) -> Text {
-  hours = finding.runs.sum(run => run.span.size()).with_noun("hour", "hours")
+  count = finding.runs.sum(run => run.span.size())
+  hours = if count == 1 { "1 hour" } else { "{count} hours" }
   match (finding.has_schedule, finding.agrees()) {
     (true, true) => "the schedule agrees"
     (true, false) => "the schedule differs in {hours}"

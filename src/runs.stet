@@ -9,9 +9,9 @@ pub spec fn gap_at(ours: Profile, theirs: Profile, hour: Hour) -> Int {
   theirs.at(hour) - ours.at(hour)
 }
 
-spec fn is_true(run: Run, ours: Profile, theirs: Profile) -> Bool {
+spec fn is_true(run: Run, ours: Profile, theirs: Profile, period: Span) -> Bool {
   run.gap != 0
-    and run.span.start < run.span.end
+    and period.start <= run.span.start < run.span.end <= period.end
     and every hour in run.span.start..run.span.end { gap_at(ours, theirs, hour) == run.gap }
 }
 
@@ -33,10 +33,11 @@ fn listed_hours(ours: Profile, theirs: Profile) -> List<Hour> {
   hours
 }
 
-pub fn between(ours: Profile, theirs: Profile) -> List<Run> {
-  claim every run in result { is_true(run, ours, theirs) }
+// Hours outside `period` aren't compared.
+pub fn between(ours: Profile, theirs: Profile, period: Span) -> List<Run> {
+  claim every run in result { is_true(run, ours, theirs, period) }
   claim every i in 1..result.size { is_before(result[i - 1], result[i]) }
-  claim every hour: Hour {
+  claim every hour in period.start..period.end {
     if gap_at(ours, theirs, hour) != 0 {
       any run in result { run.span.has(hour) }
     }
@@ -45,17 +46,17 @@ pub fn between(ours: Profile, theirs: Profile) -> List<Run> {
   var runs = List<Run>()
   hours = listed_hours(ours, theirs)
   for done, hour in hours {
-    invariant every run in runs { is_true(run, ours, theirs) }
+    invariant every run in runs { is_true(run, ours, theirs, period) }
     invariant every i in 1..runs.size { is_before(runs[i - 1], runs[i]) }
     invariant runs.size == 0 or (done > 0 and runs[runs.size - 1].span.end <= hours[done - 1] + 1)
     invariant every seen in hours[..done] {
-      if gap_at(ours, theirs, seen) != 0 {
+      if period.has(seen) and gap_at(ours, theirs, seen) != 0 {
         any run in runs { run.span.has(seen) }
       }
     }
 
     gap = theirs.at(hour) - ours.at(hour)
-    if gap == 0 { continue }
+    if gap == 0 or not period.has(hour) { continue }
     if edit runs.last() is some(run) and run.span.end == hour and run.gap == gap {
       run.span.end += 1
     } else {

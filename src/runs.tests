@@ -8,8 +8,8 @@ fn profile_of(quantities: [Int?]) -> Profile {
   profile
 }
 
-fn described(ours: [Int?], theirs: [Int?]) -> Text {
-  found = between(profile_of(ours), profile_of(theirs))
+fn described(ours: [Int?], theirs: [Int?], period: Span = clock_table.all_time) -> Text {
+  found = between(profile_of(ours), profile_of(theirs), period)
   found.map(run => "{run.span.start}..{run.span.end}: {run.gap}").join(", ")
 }
 
@@ -25,4 +25,8 @@ test "an hour that agrees, or that nobody lists, ends a run" {
 test "an hour that only one side lists is compared with zero" {
   expect described([5, none, 0, none], [none, 3, none, 0]) == "0..1: -5, 1..2: 3"
   expect described([], []) == ""
+}
+
+test "a run is cut off at the ends of the period" {
+  expect described([5, 5, 5, 5], [4, 4, 4, 4], Span { start: 1, end: 3 }) == "1..3: -1"
 }
