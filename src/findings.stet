@@ -1,24 +1,21 @@
 // Compares our trades with each counterparty's schedule.
 import ./clock_table { Span }
+import ./explanations { Explanation }
 import ./profile { Profile }
-import ./runs { Run }
+import ./runs { Comparison }
 import ./trade { Trade }
 
 pub data Finding {
   counterparty: Text,
   has_schedule: Bool,
-  ours: Profile,
-  theirs: Profile,
-  runs: List<Run>,
+  comparison: Comparison,
+  explanations: List<Explanation>,
 }
 
-pub fn Finding.agrees(self) -> Bool { @runs.is_empty() }
-
 fn compare(counterparty: Str, trades: [Trade], schedule: Profile?, period: Span) -> Finding {
-  ours = profile.net(trades)
-  theirs = schedule else Profile {}
-  found = runs.between(ours, theirs, period)
-  Finding { counterparty, has_schedule: schedule is not none, ours, theirs, runs: found }
+  comparison = Comparison(profile.net(trades), schedule else Profile {}, period)
+  found = explanations.find(trades, comparison)
+  Finding { counterparty, has_schedule: schedule is not none, comparison, explanations: found }
 }
 
 // Returns a finding for everyone who has a trade or a schedule, in order of name.

@@ -56,7 +56,7 @@ fn check(trades: [Trade], files: [cli.File], period: Span, clock: ClockTable) ->
   for file in files { read_file(file, text => received.read(text, clock)) }
   found = findings.compare_all(trades, received.by_counterparty, period)
   io.with_stdout(add => for finding in found { add(report.describe(finding, clock)) })
-  if found.all(finding => finding.agrees()) { 0 } else { differs }
+  if found.all(finding => finding.comparison.agrees()) { 0 } else { differs }
 }
 
 // All input is read before anything is printed, so a refusal never leaves half an answer.

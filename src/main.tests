@@ -98,13 +98,16 @@ test "check reports runs, a missing schedule and a stranger's" with scenarios {
       Nord: the schedule differs in 2 hours
         first hour         last hour          hours  our kWh  their kWh  each hour
         2027-10-31 02:00A  2027-10-31 02:00B      2       52         54         +1
+        No shifted hour or single omitted trade explains this.
       Ost: the schedule differs in 1 hour
         first hour        last hour         hours  our kWh  their kWh  each hour
         2027-01-01 00:00  2027-01-01 00:00      1        0         -3         -3
+        No shifted hour or single omitted trade explains this.
       Süd: no schedule, but power is due in 2 hours
         first hour         last hour          hours  our kWh  their kWh  each hour
         2027-10-31 02:00A  2027-10-31 02:00A      1       -7          0         +7
         2027-10-31 02:00B  2027-10-31 02:00B      1      -20          0        +20
+        No shifted hour or single omitted trade explains this.
       West: no schedule, and nothing is due
 
       """
@@ -121,5 +124,29 @@ test "--period compares a short schedule with part of a long trade" with scenari
       .starts_with("Nord: the schedule differs in 24 hours\n")
     expect powerhours("check trades schedule --period 2029-01")
       == refusal("--period: 2029-01 isn't between the first and the last change in the clock table")
+  })
+}
+
+test "check names each trade that would explain the differences" with scenarios {
+  with_trades("{hourly_trades}\n6,Süd,sell,2027-10-31 02:00A,base,7", () => {
+    result = check_against("""
+      Nord,2027-10-31 02:00B,52
+      Süd,2027-10-31 02:00A,-7
+      Süd,2027-10-31 02:00B,-20
+      """)
+
+    expect result.stdout == """
+      Nord: the schedule differs in 2 hours
+        first hour         last hour          hours  our kWh  their kWh  each hour
+        2027-10-31 02:00A  2027-10-31 02:00A      1        7          0         -7
+        2027-10-31 02:00B  2027-10-31 02:00B      1       45         52         +7
+        Explained by a shifted hour: they have trade 4 one hour late.
+      Süd: the schedule differs in 1 hour
+        first hour         last hour          hours  our kWh  their kWh  each hour
+        2027-10-31 02:00A  2027-10-31 02:00A      1      -14         -7         +7
+        Explained by an omitted trade: they have left out trade 5.
+        Or by an omitted trade: they have left out trade 6.
+
+      """
   })
 }

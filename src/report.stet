@@ -1,8 +1,10 @@
 // Words a finding for the trader.
 import unicode
 import ./clock_table { ClockTable, Span }
+import ./explanations { Explanation }
 import ./findings { Finding }
 import ./profile { Profile }
+import ./runs { Comparison }
 
 fn total(profile: Profile, span: Span) -> Int {
   var kwh = 0
@@ -10,18 +12,18 @@ fn total(profile: Profile, span: Span) -> Int {
   kwh
 }
 
-fn run_table(finding: Finding, clock: ClockTable) -> Text {
+fn run_table(comparison: Comparison, clock: ClockTable) -> Text {
   var lines: List<List<Text>> = [
     ["first hour", "last hour", "hours", "our kWh", "their kWh", "each hour"],
   ]
 
-  for run in finding.runs {
+  for run in comparison.runs {
     lines.push([
       clock.local(run.span.start).text(),
       clock.local(run.span.end - 1).text(),
       "{run.span.size()}",
-      "{total(finding.ours, run.span)}",
-      "{total(finding.theirs, run.span)}",
+      "{total(comparison.ours, run.span)}",
+      "{total(comparison.theirs, run.span)}",
       if run.gap > 0 { "+{run.gap}" } else { "{run.gap}" },
     ])
   }
@@ -30,9 +32,9 @@ fn run_table(finding: Finding, clock: ClockTable) -> Text {
 }
 
 fn headline(finding: Finding) -> Text {
-  count = finding.runs.sum(run => run.span.size())
+  count = finding.comparison.runs.sum(run => run.span.size())
   hours = if count == 1 { "1 hour" } else { "{count} hours" }
-  match (finding.has_schedule, finding.agrees()) {
+  match (finding.has_schedule, finding.comparison.agrees()) {
     (true, true) => "the schedule agrees"
     (true, false) => "the schedule differs in {hours}"
     (false, true) => "no schedule, and nothing is due"
@@ -40,9 +42,24 @@ fn headline(finding: Finding) -> Text {
   }
 }
 
+fn cause(explanation: Explanation) -> Text {
+  match explanation {
+    :trade(id, :omitted) => "an omitted trade: they have left out trade {id}"
+    :trade(id, :shifted(shift)) => "a shifted hour: they have trade {id} one hour {shift.name}"
+  }
+}
+
 pub fn describe(finding: Finding, clock: ClockTable) -> Text {
   var text = "{finding.counterparty}: {headline(finding)}\n"
-  if finding.agrees() { return text }
-  for line in run_table(finding, clock).lines() { text.add("  {line}\n") }
+  if finding.comparison.agrees() { return text }
+  for line in run_table(finding.comparison, clock).lines() { text.add("  {line}\n") }
+  for index, explanation in finding.explanations {
+    text.add("  {if index == 0 { "Explained" } else { "Or" }} by {cause(explanation)}.\n")
+  }
+
+  if finding.explanations.is_empty() {
+    text.add("  No shifted hour or single omitted trade explains this.\n")
+  }
+
   text
 }

@@ -5,7 +5,7 @@ import ./profile { Profile }
 // Consecutive hours, in each of which their quantity is `gap` more than ours.
 pub data Run { span: Span, gap: Int }
 
-pub spec fn gap_at(ours: Profile, theirs: Profile, hour: Hour) -> Int {
+spec fn gap_at(ours: Profile, theirs: Profile, hour: Hour) -> Int {
   theirs.at(hour) - ours.at(hour)
 }
 
@@ -34,7 +34,7 @@ fn listed_hours(ours: Profile, theirs: Profile) -> List<Hour> {
 }
 
 // Hours outside `period` aren't compared.
-pub fn between(ours: Profile, theirs: Profile, period: Span) -> List<Run> {
+fn between(ours: Profile, theirs: Profile, period: Span) -> List<Run> {
   claim every run in result { is_true(run, ours, theirs, period) }
   claim every i in 1..result.size { is_before(result[i - 1], result[i]) }
   claim every hour in period.start..period.end {
@@ -65,4 +65,32 @@ pub fn between(ours: Profile, theirs: Profile, period: Span) -> List<Run> {
   }
 
   runs
+}
+
+// Two profiles, with the runs in which they differ.
+pub type Comparison {
+  pub readonly ours: Profile,
+  pub readonly theirs: Profile,
+  pub readonly period: Span,
+  pub readonly runs: List<Run>,
+}
+  claim every run in @runs { is_true(run, @ours, @theirs, @period) }
+  claim every hour in @period.start..@period.end {
+    if gap_at(@ours, @theirs, hour) != 0 {
+      any run in @runs { run.span.has(hour) }
+    }
+  }
+
+pub spec fn Comparison.gap_at(self, hour: Hour) -> Int { gap_at(@ours, @theirs, hour) }
+
+pub fn Comparison.new(take ours: Profile, take theirs: Profile, period: Span) -> Comparison {
+  runs = between(ours, theirs, period)
+  Comparison { ours, theirs, period, runs }
+}
+
+pub fn Comparison.agrees(self) -> Bool {
+  claim result == every hour in @period.start..@period.end { @theirs.at(hour) == @ours.at(hour) }
+
+  prove if @runs.size > 0 { gap_at(@ours, @theirs, @runs[0].span.start) != 0 }
+  @runs.is_empty()
 }

@@ -52,3 +52,10 @@ pub fn Trade.deliveries(self) -> List<Delivery> {
 
   deliveries
 }
+
+pub fn Trade.kwh_at(self, hour: Hour) -> Int {
+  claim result == @delivers(hour)
+
+  position = @hours.partition_point(each => each < hour)
+  if @hours.get(position) == hour { @share(position) } else { 0 }
+}
