@@ -91,6 +91,9 @@ pub fn ClockTable.wall(self, hour: Hour) -> WallHour {
   WallHour(hour + @offset(hour))
 }
 
+// Says whether the clocks change as this hour begins, or one hour before or after that.
+pub fn ClockTable.changes_near(self, hour: Hour) -> Bool { @offset(hour - 2) != @offset(hour + 1) }
+
 // Returns the first hour at which the clock shows `wall` or later.
 fn ClockTable.first_hour_from(self, wall: WallHour) -> Hour {
   claim every hour: Int { (hour >= result) == (@shows(hour) >= Int(wall)) }

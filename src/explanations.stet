@@ -1,5 +1,5 @@
 // Looks for one mistake that accounts for all the differences in a schedule.
-import ./clock_table { Hour }
+import ./clock_table { ClockTable, Hour, Span }
 import ./runs { Comparison }
 import ./trade { Trade }
 
@@ -11,7 +11,7 @@ pub table Shift | hours: Int {
 // What a schedule may have done with one trade.
 pub type Slip = omitted | shifted(Shift)
 
-pub type Explanation = trade(id: Text, Slip)
+pub type Explanation = trade(id: Text, Slip) | schedule(Span, Shift)
 
 const slips: [Slip; 3] = [:omitted, :shifted(:early), :shifted(:late)]
 
@@ -86,14 +86,76 @@ fn fits_hour(trade: Trade, slip: Slip, comparison: Comparison, hour: Hour) -> Bo
     or gap_from(trade, slip, hour) == comparison.theirs.at(hour) - comparison.ours.at(hour)
 }
 
+// Says whether their quantity in this hour is the one that we have next to it. A schedule that's
+// only for the period has nothing to move in from outside it.
+fn is_shifted(comparison: Comparison, shift: Shift, hour: Hour) -> Bool {
+  source = hour - shift.hours
+  comparison.theirs.at(hour) == comparison.ours.at(source)
+    or (comparison.theirs.at(hour) == 0 and not comparison.period.has(source))
+}
+
+// Whatever is delivered at the edge of a shift gets dropped or doubled. That can only be blamed on
+// the shift at a clock change or an end of the period. A flat load hides where a shift really ends,
+// so this follows it outward from `edge`, with a `direction` of -1 or 1.
+fn is_plausible_edge(
+  comparison: Comparison,
+  shift: Shift,
+  edge: Hour,
+  direction: Int,
+  clock: ClockTable,
+) -> Bool {
+  if comparison.ours.at(if shift is :late { edge - 1 } else { edge }) == 0 { return true }
+
+  var at = edge
+  while at != comparison.period.start
+      and at != comparison.period.end
+      and not clock.changes_near(at) {
+    if not is_shifted(comparison, shift, min(at, at + direction)) { return false }
+    at += direction
+  }
+
+  true
+}
+
+// Returns the hours from the first difference to the last, if they have all been shifted.
+fn shifted_span(comparison: Comparison, shift: Shift, clock: ClockTable) -> Span? {
+  claim if result is some(span) {
+    every hour in comparison.period.start..comparison.period.end {
+      if span.has(hour) {
+        comparison.theirs.at(hour) == comparison.ours.at(hour - shift.hours)
+          or (comparison.theirs.at(hour) == 0 and not comparison.period.has(hour - shift.hours))
+      } else {
+        comparison.theirs.at(hour) == comparison.ours.at(hour)
+      }
+    }
+  }
+
+  span = try comparison.extent()
+
+  // One wrong hour is too little to show a shift.
+  if span.size() < 2 { return none }
+  for hour in span.start..span.end {
+    if not is_shifted(comparison, shift, hour) { return none }
+  }
+
+  keeps_total = comparison.runs.sum(run => run.gap * run.span.size()) == 0
+  has_plausible_edges = is_plausible_edge(comparison, shift, span.start, -1, clock)
+    and is_plausible_edge(comparison, shift, span.end, 1, clock)
+  if keeps_total or has_plausible_edges { span } else { none }
+}
+
 // Returns every mistake that would explain the differences on its own.
-pub fn find(trades: [Trade], comparison: Comparison) -> List<Explanation> {
+pub fn find(trades: [Trade], comparison: Comparison, clock: ClockTable) -> List<Explanation> {
   var found = List<Explanation>()
   if comparison.agrees() { return found }
   for slip in slips {
     for trade in trades {
       if slip_explains(trade, slip, comparison) { found.push(:trade(trade.id, slip)) }
     }
+  }
+
+  for shift in Shift.all {
+    if shifted_span(comparison, shift, clock) is some(span) { found.push(:schedule(span, shift)) }
   }
 
   found

@@ -1,5 +1,5 @@
 import ./clock_table { Span }
-import ./profile
+import ./profile { Profile }
 import ./samples { germany, trades }
 
 const quarter = "Q,A,buy,2027-Q4,base,1000000\n"
@@ -13,7 +13,11 @@ fn span_of(period: Str?) -> Span {
 // Their schedule is the net of the trades as they have booked them.
 fn explain(our_rows: Str, their_rows: Str, period: Str? = none) -> List<Explanation> {
   ours = trades(our_rows)
-  find(ours, Comparison(profile.net(ours), profile.net(trades(their_rows)), span_of(period)))
+  find(
+    ours,
+    Comparison(profile.net(ours), profile.net(trades(their_rows)), span_of(period)),
+    germany(),
+  )
 }
 
 test "an omitted trade is named, odd kilowatt-hours and all" {
@@ -46,4 +50,52 @@ test "a trade that's two hours off isn't" {
 
 test "a schedule that agrees needs no explanation" {
   expect explain(quarter + hour_sold, quarter, "2027-11") == []
+}
+
+// Lays both sides' quantities on the hours from `first`, with no trades to blame.
+fn shifts(first: Str, ours: [Int], theirs: [Int], period: Str? = none) -> Text {
+  start = germany().read_hour(first)
+  var our_profile = Profile {}, their_profile = Profile {}
+  for index, kwh in ours { our_profile.kwh[start + index] = kwh }
+  for index, kwh in theirs { their_profile.kwh[start + index] = kwh }
+  found = find([], Comparison(our_profile, their_profile, span_of(period)), germany())
+  found
+    .map(explanation => {
+      :schedule(span, shift) = explanation else panic("there are no trades")
+      "{span.start - start}..{span.end - start} {shift.name}"
+    })
+    .join(", ")
+}
+
+const ordinary_day = "2027-06-01 00:00"
+
+test "a whole schedule may be early or late" {
+  expect shifts(ordinary_day, [0, 5, 5, 8, 0], [0, 0, 5, 5, 8]) == "1..5 late"
+  expect shifts(ordinary_day, [0, 5, 5, 8, 0], [5, 5, 8, 0, 0]) == "0..4 early"
+}
+
+test "so may a part of one, on top of a flat load" {
+  expect shifts(ordinary_day, [3, 5, 8, 3, 3], [3, 3, 5, 8, 3]) == "1..4 late"
+}
+
+test "a shift doesn't explain a wrong quantity, or power that has gone missing" {
+  expect shifts(ordinary_day, [0, 5, 5, 8, 0], [0, 0, 5, 5, 9]) == ""
+  expect shifts(ordinary_day, [0, 5, 8, 0], [0, 0, 5, 0]) == ""
+  expect shifts(ordinary_day, [0, 5, 8, 0], [0, 8, 0, 0]) == ""
+  expect shifts(ordinary_day, [0, 5, 5, 0], [0, 0, 5, 0]) == ""
+}
+
+test "a schedule that misses the clock change loses an hour, and is shifted from there" {
+  ours = [3, 3, 3, 3, 3, 3, 3, 8, 3, 3]
+  theirs = [3, 3, 3, 3, 3, 3, 8, 3, 3, 0]
+  expect shifts("2027-10-31 00:00", ours, theirs) == "6..10 early"
+  expect shifts(ordinary_day, ours, theirs) == ""
+}
+
+test "a shift may run past the ends of the period" {
+  ours = List.filled_by(26, hour => hour + 1)
+  for first_hour in [0, 1] {
+    theirs = [0, first_hour] + ours[1..24]
+    expect shifts("2027-05-31 23:00", ours, theirs, "2027-06-01") == "1..25 late"
+  }
 }

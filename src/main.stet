@@ -54,7 +54,7 @@ fn compared_period(options: Check, clock: ClockTable) -> Span {
 fn check(trades: [Trade], files: [cli.File], period: Span, clock: ClockTable) -> u8 {
   var received = Schedules.new()
   for file in files { read_file(file, text => received.read(text, clock)) }
-  found = findings.compare_all(trades, received.by_counterparty, period)
+  found = findings.compare_all(trades, received.by_counterparty, period, clock)
   io.with_stdout(add => for finding in found { add(report.describe(finding, clock)) })
   if found.all(finding => finding.comparison.agrees()) { 0 } else { differs }
 }

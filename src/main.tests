@@ -150,3 +150,13 @@ test "check names each trade that would explain the differences" with scenarios 
       """
   })
 }
+
+test "check says when everything is an hour late" with scenarios {
+  with_trades("1,Nord,buy,2027-10-31 02:00A,base,5\n2,Nord,buy,2027-10-31 02:00B,base,8", () => {
+    result = check_against("Nord,2027-10-31 02:00B,5\nNord,2027-10-31 03:00,8")
+    expect result.exit_code == 1
+    expect result.stdout.lines().last()
+      == "  Explained by a shifted hour: "
+        + "from 2027-10-31 02:00A to 2027-10-31 03:00 they have everything one hour late."
+  })
+}

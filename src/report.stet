@@ -42,10 +42,15 @@ fn headline(finding: Finding) -> Text {
   }
 }
 
-fn cause(explanation: Explanation) -> Text {
+fn cause(explanation: Explanation, clock: ClockTable) -> Text {
   match explanation {
     :trade(id, :omitted) => "an omitted trade: they have left out trade {id}"
     :trade(id, :shifted(shift)) => "a shifted hour: they have trade {id} one hour {shift.name}"
+    :schedule(span, shift) => {
+      first = clock.local(span.start).text()
+      last = clock.local(span.end - 1).text()
+      "a shifted hour: from {first} to {last} they have everything one hour {shift.name}"
+    }
   }
 }
 
@@ -54,7 +59,7 @@ pub fn describe(finding: Finding, clock: ClockTable) -> Text {
   if finding.comparison.agrees() { return text }
   for line in run_table(finding.comparison, clock).lines() { text.add("  {line}\n") }
   for index, explanation in finding.explanations {
-    text.add("  {if index == 0 { "Explained" } else { "Or" }} by {cause(explanation)}.\n")
+    text.add("  {if index == 0 { "Explained" } else { "Or" }} by {cause(explanation, clock)}.\n")
   }
 
   if finding.explanations.is_empty() {

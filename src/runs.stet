@@ -94,3 +94,14 @@ pub fn Comparison.agrees(self) -> Bool {
   prove if @runs.size > 0 { gap_at(@ours, @theirs, @runs[0].span.start) != 0 }
   @runs.is_empty()
 }
+
+// Returns the hours from the first difference to the last.
+pub fn Comparison.extent(self) -> Span? {
+  claim if result is some(span) {
+    every run in @runs { span.start <= run.span.start and run.span.end <= span.end }
+  }
+
+  start = try @runs.map(run => run.span.start).min()
+  end = try @runs.map(run => run.span.end).max()
+  Span { start, end }
+}
