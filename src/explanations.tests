@@ -99,3 +99,45 @@ test "a shift may run past the ends of the period" {
     expect shifts("2027-05-31 23:00", ours, theirs, "2027-06-01") == "1..25 late"
   }
 }
+
+// Few products, so that generated trades overlap around the long day.
+table Product     | cells: Str {
+  weekday_peak    | "2027-10-29,peak"
+  weekday_offpeak | "2027-10-29,offpeak"
+  saturday        | "2027-10-30,base"
+  long_day        | "2027-10-31,base"
+  first_repeat    | "2027-10-31 02:00A,base"
+  second_repeat   | "2027-10-31 02:00B,base"
+}
+
+type SmallTotal = Int where 1 <= it <= 1000
+data Deal { product: Product, side: trade.Side, total: SmallTotal }
+type Deals = List<Deal> where 1 <= it.size <= 6
+
+test "any slip that changes the schedule is found" (
+  deals: Deals,
+  choice: u8,
+  slip: Slip,
+  is_one_day: Bool,
+) {
+  var text = ""
+  for id, deal in deals {
+    text.add("{id},A,{deal.side.name},{deal.product.cells},{deal.total}\n")
+  }
+
+  ours = trades(text)
+  chosen = Int(choice) % ours.size
+
+  var theirs = Profile {}
+  for index, booked in ours {
+    if index == chosen and slip is :omitted { continue }
+    step = if index == chosen and slip is :shifted(shift) { shift.hours } else { 0 }
+    for delivery in booked.deliveries() {
+      theirs.kwh.get_or_insert(delivery.hour + step, 0) += delivery.kwh
+    }
+  }
+
+  period = span_of(if is_one_day { "2027-10-31" } else { none })
+  comparison = Comparison(profile.net(ours), theirs, period)
+  expect find(ours, comparison, germany()).has(:trade("{chosen}", slip)) == not comparison.agrees()
+}

@@ -160,3 +160,29 @@ test "check says when everything is an hour late" with scenarios {
         + "from 2027-10-31 02:00A to 2027-10-31 03:00 they have everything one hour late."
   })
 }
+
+table InputFile | text: Str {
+  clock         | german_changes
+  peak          | weekday_peak
+  trades        | "id,counterparty,side,period,load,kwh\nM,A,buy,2027-10,peak,9\nH,A,sell,2027-10-31 02:00B,base,5"
+  schedule      | "counterparty,hour,kwh\nA,2027-10-31 02:00A,-5"
+}
+
+// Changes one byte of a valid file, or cuts the file off there.
+test "damaged input gets a report or a refusal" (damaged: InputFile, position: u8, new_byte: u8?)
+    with scenarios {
+  with_trades("", () => {
+    for file in InputFile.all { write_file(file.name, file.text) }
+    var bytes = copy damaged.text.bytes
+    index = Int(position) % bytes.size
+    if new_byte is some(byte) { bytes[index] = byte } else { bytes.truncate(index) }
+    write_file(damaged.name, bytes)
+
+    result = powerhours("check trades schedule")
+    if result.exit_code == 2 {
+      expect result.stdout == "" and result.stderr.starts_with("powerhours: ")
+    } else {
+      expect result.exit_code == 1 and result.stderr == ""
+    }
+  })
+}
