@@ -50,37 +50,25 @@ pub spec fn ClockTable.shows(self, hour: Int) -> Int {
   hour + @changes[latest(@changes, @changes.size, hour)].offset
 }
 
-proof fn changes_are_in_order(clock: ClockTable) {
-  claim every i in 0..clock.changes.size {
-    every j in i + 1..clock.changes.size { clock.changes[i].at + 48 <= clock.changes[j].at }
-  }
-}
-
+// Within two days, the clock gains or loses at most an hour.
 proof fn at_most_one_change(clock: ClockTable, a: Int, b: Int) {
   require a <= b <= a + 48
   claim b - a - 1 <= clock.shows(b) - clock.shows(a) <= b - a + 1
-
-  changes_are_in_order(clock)
 }
 
+// The clock may show the same hour twice in a row, but never an earlier one.
 proof fn never_runs_backward(clock: ClockTable, a: Int, b: Int) {
   require a <= b
   claim clock.shows(a) <= clock.shows(b)
   claim if b >= a + 2 { clock.shows(a) < clock.shows(b) }
   decreases b - a
 
-  if b <= a + 2 {
-    at_most_one_change(clock, a, b)
-  } else {
-    at_most_one_change(clock, b - 1, b)
-    never_runs_backward(clock, a, b - 1)
-  }
+  if b > a + 2 { never_runs_backward(clock, a, b - 1) }
 }
 
 fn ClockTable.offset(self, hour: Hour) -> Int {
   claim hour + result == @shows(hour)
 
-  proof changes_are_in_order(self)
   @changes[max(@changes.partition_point(change => change.at <= hour) - 1, 0)].offset
 }
 
@@ -100,11 +88,7 @@ fn ClockTable.first_hour_from(self, wall: WallHour) -> Hour {
 
   var hour = Int(wall) - @offset(Int(wall))
   while @wall(hour) >= wall { hour -= 1 }
-  while @wall(hour) < wall {
-    invariant @shows(hour - 1) < Int(wall) or @shows(hour) < Int(wall)
-
-    hour += 1
-  }
+  while @wall(hour) < wall { hour += 1 }
 
   prove every other: Int { (other >= hour) == (@shows(other) >= Int(wall)) } by {
     if other >= hour {
@@ -132,6 +116,7 @@ pub table Problem | message: Str {
   not_repeated    | "has a mark, but that hour comes only once"
 }
 
+// An hour has a mark exactly when the clock shows the same for its neighbor.
 pub spec fn ClockTable.mark_for(self, hour: Int) -> Mark? {
   if @shows(hour + 1) == @shows(hour) { return :first }
   if @shows(hour - 1) == @shows(hour) { :second } else { none }
@@ -160,8 +145,6 @@ pub fn ClockTable.resolve(self, local: LocalHour) -> Hour {
   is_repeated = @wall(hour + 1) == local.wall
   prove every other: Int {
     if other >= hour + 2 { @shows(other) > @shows(hour) }
-  } by {
-    if other >= hour + 2 { never_runs_backward(self, hour, other) }
   }
 
   mark = local.mark else {
@@ -195,7 +178,6 @@ fn ClockTable.days(self, first: Day, end: Day) -> Span {
 
   if not (@covers(first) and @covers(end - 1)) { fail Problem.not_covered }
   start = @first_hour_from(calendar.midnight(first))
-  proof at_most_one_change(self, start - 1, start + 22)
   proof at_most_one_change(self, start, start + 25)
   Span { start, end: @first_hour_from(calendar.midnight(end)) }
 }

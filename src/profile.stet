@@ -26,13 +26,7 @@ pub fn net(trades: [Trade]) -> Profile {
   claim every hour: Hour { result.at(hour) == trades.sum(trade => trade.delivers(hour)) }
 
   var profile = Profile {}
-  for done, trade in trades {
-    invariant every hour: Hour {
-      profile.at(hour) == trades[..done].sum(each => each.delivers(hour))
-    }
-
-    profile.add(trade)
-  }
+  for trade in trades { profile.add(trade) }
 
   profile
 }

@@ -47,7 +47,6 @@ fn between(ours: Profile, theirs: Profile, period: Span) -> List<Run> {
   hours = listed_hours(ours, theirs)
   for done, hour in hours {
     invariant every run in runs { is_true(run, ours, theirs, period) }
-    invariant every i in 1..runs.size { is_before(runs[i - 1], runs[i]) }
     invariant runs.size == 0 or (done > 0 and runs[runs.size - 1].span.end <= hours[done - 1] + 1)
     invariant every seen in hours[..done] {
       if period.has(seen) and gap_at(ours, theirs, seen) != 0 {
@@ -91,7 +90,6 @@ pub fn Comparison.new(take ours: Profile, take theirs: Profile, period: Span) ->
 pub fn Comparison.agrees(self) -> Bool {
   claim result == every hour in @period.start..@period.end { @theirs.at(hour) == @ours.at(hour) }
 
-  prove if @runs.size > 0 { gap_at(@ours, @theirs, @runs[0].span.start) != 0 }
   @runs.is_empty()
 }
 

@@ -26,6 +26,7 @@ pub spec fn Trade.delivers(self, hour: Int) -> Int {
   @signed(@total / @hours.size + if position < @total % @hours.size { 1 } else { 0 })
 }
 
+// The quantity for the hour at this position in `hours`.
 fn Trade.share(self, position: Int) -> Int {
   kwh = @total / @hours.size + if position < @total % @hours.size { 1 } else { 0 }
   if @side is :buy { kwh } else { -kwh }
