@@ -14,3 +14,16 @@
 4. In each hour, our net with a counterparty is what we buy from them less what we sell to them.
 5. Every hour in which a schedule disagrees is reported once, and no other hour is.
 6. An explanation is only given if it accounts for every difference exactly.
+
+## Other rules
+- Each change in the clock table must be on the hour, move the clock by exactly one hour, and come at least two days after the one before. A table that lacks a spring and its autumn together can't be told from one with no summer time that year.
+- A mark on an hour that isn't repeated is refused.
+- Dates need all their digits, so `2027-1-5` is refused.
+- A trade is refused if its id was already used, its total is 0, or it has no hours, as with peak load on a Sunday.
+- A schedule that lists an hour twice is refused, even across files. Rows outside `--period` aren't compared, but must still be valid.
+- The trades together, and the schedules together, may not exceed 10^18 kWh, so that no sum overflows.
+- Names must match exactly, apart from spaces around them. They can't be blank or hold control characters. Extra columns are ignored.
+- A counterparty that has trades but no schedule is compared with zero, and so is one that has a schedule but no trades.
+- Every explanation that fits is listed, as when two trades are alike.
+- A shifted stretch must have at least two differing hours. It may drop or double power only where it can have begun or ended at a clock change or an end of `--period`. Otherwise its total must match ours.
+- Nothing is printed on standard output if any input is refused. Only the first mistake is named.

@@ -1,0 +1,2 @@
+days,from,to
+Mon-Fri,08:00,20:00
