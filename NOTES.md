@@ -3,6 +3,7 @@
 ## Open questions about the spec
 - **Whose trade is omitted?** Taken to be one of ours that their schedule leaves out. A trade that only they have booked shows as differences with no explanation.
 - **What is a shifted hour?** Taken to be either one trade, or everything from the first difference to the last, placed one hour early or late.
+- **How near to a clock change must a shift begin or end?** Within one hour either way, if it drops or doubles power there. The whole rule is under "Other rules".
 - **Must one mistake explain everything?** Yes, for each counterparty. Two mistakes in one schedule give their runs and no explanation.
 - **Who gets the odd kilowatt-hours?** The trade's earliest hours, one each. A counterparty that rounds another way shows differences of 1 kWh.
 - **Are public holidays peak?** They count as the weekday that they fall on.
@@ -25,5 +26,6 @@
 - Names must match exactly, apart from spaces around them. They can't be blank or hold control characters. Extra columns are ignored.
 - A counterparty that has trades but no schedule is compared with zero, and so is one that has a schedule but no trades.
 - Every explanation that fits is listed, as when two trades are alike.
-- A shifted stretch must have at least two differing hours. It may drop or double power only where it can have begun or ended at a clock change or an end of `--period`. Otherwise its total must match ours.
+- A shifted stretch must have at least two differing hours. Unless its total matches ours, each edge that drops or doubles power must be at most one hour from a clock change, or exactly at an end of `--period`. In Germany, that's where 02:00A, 02:00B or 03:00 begins in autumn, and 01:00, 03:00 or 04:00 in spring.
+- A flat load looks the same when it's shifted, so such an edge may lie outside the differing hours, as far out as our net stays flat.
 - Nothing is printed on standard output if any input is refused. Only the first mistake is named.

@@ -80,7 +80,16 @@ pub fn ClockTable.wall(self, hour: Hour) -> WallHour {
 }
 
 // Says whether the clocks change as this hour begins, or one hour before or after that.
-pub fn ClockTable.changes_near(self, hour: Hour) -> Bool { @offset(hour - 2) != @offset(hour + 1) }
+pub spec fn ClockTable.is_near_change(self, hour: Int) -> Bool {
+  // The table doesn't say what the clock showed before its first row, so that row doesn't count.
+  any i in 1..@changes.size { hour - 1 <= @changes[i].at <= hour + 1 }
+}
+
+pub fn ClockTable.changes_near(self, hour: Hour) -> Bool {
+  claim result == @is_near_change(hour)
+
+  @offset(hour - 2) != @offset(hour + 1)
+}
 
 // Returns the first hour at which the clock shows `wall` or later.
 fn ClockTable.first_hour_from(self, wall: WallHour) -> Hour {

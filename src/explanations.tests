@@ -92,6 +92,61 @@ test "a schedule that misses the clock change loses an hour, and is shifted from
   expect shifts(ordinary_day, ours, theirs) == ""
 }
 
+// Each of these stretches drops or doubles power at one edge, which is just before the hour at the
+// index `edge`. Nothing is delivered at its other edge.
+table Lossy     | ours: [Int; 5]  | theirs: [Int; 5] | edge: Int | found: Str {
+  doubles_first | [3, 5, 8, 0, 2] | [3, 3, 5, 8, 2]  | 1         | "1..4 late"
+  drops_first   | [3, 5, 8, 0, 2] | [3, 8, 0, 0, 2]  | 1         | "1..3 early"
+  drops_last    | [2, 0, 5, 8, 3] | [2, 0, 0, 5, 3]  | 4         | "2..4 late"
+  doubles_last  | [2, 0, 5, 8, 3] | [2, 5, 8, 3, 3]  | 4         | "1..4 early"
+}
+
+fn hours_after(hour: Str, count: Int) -> Text {
+  clock = germany()
+  clock.local(clock.read_hour(hour) + count).text()
+}
+
+test "power may be dropped or doubled up to one hour from a clock change" {
+  stretch = each(Lossy.all)
+  distance = each(-3..4)
+  first = hours_after(each("2027-03-28 03:00", "2027-10-31 02:00B"), distance - stretch.edge)
+  expected = if distance.abs() <= 1 { stretch.found } else { "" }
+  expect shifts(first, stretch.ours, stretch.theirs) == expected
+}
+
+test "power may be dropped or doubled at an end of the period, but not an hour inside it" {
+  stretch = each(Lossy.all)
+  distance = each(0..3)
+  edge = if stretch is :doubles_first | :drops_first { distance } else { 24 - distance }
+  first = hours_after(ordinary_day, edge - stretch.edge)
+  expected = if distance == 0 { stretch.found } else { "" }
+  expect shifts(first, stretch.ours, stretch.theirs, "2027-06-01") == expected
+}
+
+test "a flat load carries an edge outward, but only as far as it stays flat" {
+  distance = each(-5..6)
+  first = hours_after("2027-10-31 02:00B", distance - 4)
+
+  // The first difference is `distance` hours after the change, and the shift may have begun up to
+  // two hours before that.
+  expect shifts(first, [9, 3, 3, 3, 5, 8, 0], [9, 3, 3, 3, 3, 5, 8])
+    == if -1 <= distance <= 3 { "4..7 late" } else { "" }
+
+  // Here the differences end there, and the shift may have gone on for two more hours.
+  expect shifts(first, [0, 0, 5, 3, 3, 3, 9], [0, 0, 0, 5, 3, 3, 9])
+    == if -3 <= distance <= 1 { "2..4 late" } else { "" }
+}
+
+test "a clock change at one edge doesn't excuse the other" {
+  first = each("2027-10-31 02:00A", "2027-10-30 23:00")
+  expect shifts(first, [3, 5, 8, 4, 2], [3, 3, 5, 8, 2]) == ""
+  expect shifts(first, [3, 5, 8, 4, 2], [3, 8, 4, 2, 2]) == ""
+}
+
+test "one wrong hour isn't a shift, even at a clock change" {
+  expect shifts("2027-10-31 02:00A", [3, 5, 8], [3, each(3, 8), 8]) == ""
+}
+
 test "a shift may run past the ends of the period" {
   ours = List.filled_by(26, hour => hour + 1)
   for first_hour in [0, 1] {
