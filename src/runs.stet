@@ -74,11 +74,24 @@ pub type Comparison {
   pub readonly runs: List<Run>,
 }
   claim every run in @runs { is_true(run, @ours, @theirs, @period) }
+  claim every i in 1..@runs.size { is_before(@runs[i - 1], @runs[i]) }
   claim every hour in @period.start..@period.end {
     if gap_at(@ours, @theirs, hour) != 0 {
       any run in @runs { run.span.has(hour) }
     }
   }
+
+// A compared hour that differs is in exactly one run, and any other hour is in none.
+pub proof fn each_difference_is_in_one_run(comparison: Comparison, hour: Hour) {
+  spec differs =
+    comparison.period.has(hour) and comparison.theirs.at(hour) != comparison.ours.at(hour)
+  claim comparison.runs.count(run => run.span.has(hour)) == if differs { 1 } else { 0 }
+
+  prove every done in 1..comparison.runs.size + 1 {
+    comparison.runs[..done].count(run => run.span.has(hour))
+      <= if hour < comparison.runs[done - 1].span.end { 1 } else { 0 }
+  }
+}
 
 pub spec fn Comparison.gap_at(self, hour: Hour) -> Int { gap_at(@ours, @theirs, hour) }
 
@@ -95,6 +108,11 @@ pub fn Comparison.agrees(self) -> Bool {
 
 // Returns the hours from the first difference to the last.
 pub fn Comparison.extent(self) -> Span? {
+  claim (result is none) == @runs.is_empty()
+  claim if result is some(span) {
+    span.start == @runs[0].span.start and span.end == @runs[@runs.size - 1].span.end
+  }
+
   claim if result is some(span) {
     every run in @runs { span.start <= run.span.start and run.span.end <= span.end }
   }
