@@ -62,6 +62,8 @@ pub fn read_hour_of_day(text: Str) -> Int? { (try read(text, :time_of_day)).hour
 
 // Reads "2027-10-31 02:00", or the same with a mark, as in "2027-10-31 02:00B".
 pub fn read_local_hour(text: Str) -> LocalHour? {
+  claim if result is some(local) { local.text() == text }
+
   for mark in Mark.all {
     if text.strip_suffix(mark.letter) is some(unmarked) {
       return LocalHour { wall: try read_wall_hour(unmarked), mark }

@@ -116,7 +116,15 @@ fn ClockTable.first_day(self) -> Day { @wall(@changes[0].at).day() + 1 }
 
 fn ClockTable.last_day(self) -> Day { @wall(@changes[@changes.size - 1].at).day() - 1 }
 
-fn ClockTable.covers(self, day: Day) -> Bool { @first_day() <= day <= @last_day() }
+spec fn ClockTable.is_covered(self, day: Int) -> Bool {
+  @shows(@changes[0].at) < 24 * day and 24 * (day + 1) <= @shows(@changes[@changes.size - 1].at)
+}
+
+fn ClockTable.covers(self, day: Day) -> Bool {
+  claim result == @is_covered(day)
+
+  @first_day() <= day <= @last_day()
+}
 
 pub table Problem | message: Str {
   not_covered     | "isn't between the first and the last change in the clock table"
@@ -142,7 +150,7 @@ pub fn ClockTable.resolve(self, local: LocalHour) -> Hour {
 
   // Every hour that the table covers can be named.
   claim every hour: Int {
-    if @covers(local.wall.day()) and @shows(hour) == wall and @mark_for(hour) == local.mark {
+    if @is_covered(local.wall.day()) and @shows(hour) == wall and @mark_for(hour) == local.mark {
       succeeds and result == hour
     }
   }
@@ -154,6 +162,8 @@ pub fn ClockTable.resolve(self, local: LocalHour) -> Hour {
   is_repeated = @wall(hour + 1) == local.wall
   prove every other: Int {
     if other >= hour + 2 { @shows(other) > @shows(hour) }
+  } by {
+    if other >= hour { never_runs_backward(self, hour, other) }
   }
 
   mark = local.mark else {
@@ -176,7 +186,7 @@ pub fn ClockTable.local(self, hour: Hour) -> LocalHour {
 }
 
 fn ClockTable.days(self, first: Day, end: Day) -> Span {
-  claim fails == not (@covers(first) and @covers(end - 1))
+  claim fails == not (@is_covered(first) and @is_covered(end - 1))
   claim if succeeds {
     every hour: Int {
       (result.start <= hour < result.end) == (24 * first <= @shows(hour) < 24 * end)
@@ -191,7 +201,34 @@ fn ClockTable.days(self, first: Day, end: Day) -> Span {
   Span { start, end: @first_hour_from(calendar.midnight(end)) }
 }
 
+pub spec fn ClockTable.is_hour_of(self, period: Period, hour: Int) -> Bool {
+  match period {
+    :days(first, end) => 24 * first <= @shows(hour) < 24 * end
+    :hour(local) => @shows(hour) == Int(local.wall) and @mark_for(hour) == local.mark
+  }
+}
+
+// The table covers all of the period. If that's an hour, it exists and has the right mark.
+pub spec fn ClockTable.knows(self, period: Period) -> Bool {
+  match period {
+    :days(first, end) => @is_covered(first) and @is_covered(end - 1)
+    :hour(local) => @is_covered(local.wall.day()) and any hour: Hour { @is_hour_of(period, hour) }
+  }
+}
+
 fn ClockTable.span(self, period: Period) -> Span {
+  claim succeeds == @knows(period)
+  claim if succeeds {
+    every hour: Hour { result.has(hour) == @is_hour_of(period, hour) }
+  }
+
+  // No hour depends on what the clock did before the table begins, or after it ends.
+  claim if succeeds {
+    every hour in result.start..result.end {
+      @changes[0].at < hour < @changes[@changes.size - 1].at
+    }
+  }
+
   match period {
     :days(first, end) => @days(first, end)
     :hour(local) => {
@@ -202,12 +239,30 @@ fn ClockTable.span(self, period: Period) -> Span {
 }
 
 pub fn ClockTable.read_hour(self, text: Str) -> Hour {
+  claim any calendar.read_local_hour(asked) returned answer {
+    asked == text
+      and if answer is some(named) and @knows(:hour(named)) {
+        succeeds and every hour: Hour { (hour == result) == @is_hour_of(:hour(named), hour) }
+      } else {
+        fails
+      }
+  }
+
   local = calendar.read_local_hour(text)
     else fail Refusal { message: "\"{text}\" isn't an hour such as 2027-10-31 14:00" }
   @resolve(local) catch problem { fail Refusal { message: "{text} {problem.message}" } }
 }
 
 pub fn ClockTable.read_period(self, text: Str) -> Span {
+  claim any calendar.read_period(asked) returned answer {
+    asked == text
+      and if answer is some(named) and @knows(named) {
+        succeeds and every hour: Hour { result.has(hour) == @is_hour_of(named, hour) }
+      } else {
+        fails
+      }
+  }
+
   period = calendar.read_period(text) else fail Refusal {
     message: "\"{text}\" isn't a period such as 2027-Q4, 2027-10, 2027-10-31 or 2027-10-31 14:00",
   }
