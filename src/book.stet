@@ -1,5 +1,6 @@
 // Reads the file of trades.
 import csv
+import ./calendar { Period }
 import ./clock_table { ClockTable, Hour }
 import ./peak { PeakHours }
 import ./rows { Refusal }
@@ -10,7 +11,46 @@ type Load = base | peak | offpeak
 data Row { id: Text, counterparty: Text, side: Side, period: Text, load: Load, kwh: Text }
 Row is csv.Csv
 
+spec fn is_delivered(
+  hour: Int,
+  period: Period,
+  load: Load,
+  clock: ClockTable,
+  peak_hours: PeakHours?,
+) -> Bool {
+  clock.is_hour_of(period, hour) and match load {
+    :base => true
+    :peak => peak_hours is some(defined) and defined.is_peak(clock.shows(hour))
+    :offpeak => peak_hours is some(defined) and not defined.is_peak(clock.shows(hour))
+  }
+}
+
+// Base load has all of a period's hours. Peak and offpeak together have each of them once.
+pub proof fn peak_and_offpeak_split_base(
+  hour: Hour,
+  period: Period,
+  clock: ClockTable,
+  peak_hours: PeakHours,
+) {
+  spec in_base = is_delivered(hour, period, :base, clock, peak_hours)
+  spec in_peak = is_delivered(hour, period, :peak, clock, peak_hours)
+  spec in_offpeak = is_delivered(hour, period, :offpeak, clock, peak_hours)
+  claim in_base == clock.is_hour_of(period, hour)
+  claim in_base == (in_peak or in_offpeak) and not (in_peak and in_offpeak)
+}
+
 fn delivery_hours(period: Str, load: Load, clock: ClockTable, peak_hours: PeakHours?) -> Hours {
+  claim any calendar.read_period(asked) returned answer {
+    asked == period
+      and if answer is some(named) and clock.knows(named) {
+        every hour: Hour {
+          (succeeds and result.has(hour)) == is_delivered(hour, named, load, clock, peak_hours)
+        }
+      } else {
+        fails
+      }
+  }
+
   span = clock.read_period(period)
   var hours = List<Hour>()
   for hour in span.start..span.end { hours.push(hour) }

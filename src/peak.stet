@@ -10,7 +10,18 @@ data Block { first_day: Int, last_day: Int, start_hour: Int, end_hour: Int }
 
 pub type PeakHours { blocks: List<Block> }
 
+// Whether a row has this hour, counted from the start of its week. 1970-01-05 was a Monday.
+pub spec fn PeakHours.is_peak(self, wall: Int) -> Bool {
+  in_week = (wall - 4 * 24).floor_mod(7 * 24)
+  any block in @blocks {
+    block.first_day <= in_week / 24 <= block.last_day
+      and block.start_hour <= in_week % 24 < block.end_hour
+  }
+}
+
 pub fn PeakHours.has(self, wall: WallHour) -> Bool {
+  claim result == @is_peak(Int(wall))
+
   weekday = (wall.day() + 3).floor_mod(7)  // 1970-01-01 was a Thursday.
   hour = wall.hour_of_day()
   @blocks.any(block => {
