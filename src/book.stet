@@ -69,33 +69,63 @@ fn delivery_hours(period: Str, load: Load, clock: ClockTable, peak_hours: PeakHo
 
 fn read_total(text: Str) -> Total? { Total.of(try text.to_int()) }
 
+// What has been read so far. Each product's hours are worked out once, for its first trade.
+data Book {
+  trades: List<Trade> = [],
+  ids: Set<Text> = Set(),
+  volume: Int = 0,
+  products: Map<(Text, Load), Frozen<Hours>> = Map(),
+}
+
+spec fn is_trade_of(trade: Trade, row: Row, book: Book) -> Bool {
+  trade.id == row.id
+    and trade.counterparty == row.counterparty
+    and trade.side == row.side
+    and row.kwh.to_int() == Int(trade.total)
+    and book.products.get((row.period, row.load)) == trade.hours
+}
+
+fn Book.add(edit self, row: Row, clock: ClockTable, peak_hours: PeakHours?) {
+  spec count = old @trades.size
+  claim if succeeds {
+    @trades.size == count + 1
+      and @trades[..count] == old @trades
+      and is_trade_of(@trades[count], row, self)
+  }
+
+  // A product only ever has the hours that were worked out for its own period and load.
+  claim every product, hours in @products {
+    (old @products).get(product) == hours or any delivery_hours(period, load, _, _) returned found {
+      product == (period, load) and hours[..] == found[..]
+    }
+  }
+
+  id = rows.name("id", row.id)
+  if @ids.has(id) {
+    fail Refusal { message: "there's already a trade with the id {id}" }
+  }
+
+  @ids.add(id)
+
+  counterparty = rows.name("counterparty", row.counterparty)
+  total = read_total(row.kwh)
+    else fail Refusal { message: "\"{row.kwh}\" isn't a whole number of kWh from 1 to 10^18" }
+
+  // This keeps any net of the trades from overflowing.
+  @volume += total
+  if @volume > max_kwh {
+    fail Refusal { message: "the trades add up to more than 10^18 kWh" }
+  }
+
+  hours = @products.get_or_insert_by(
+    (row.period, row.load),
+    () => Frozen.of(delivery_hours(row.period, row.load, clock, peak_hours)),
+  )
+  @trades.push(Trade { id, counterparty, side: row.side, total, hours })
+}
+
 pub fn read(text: Str, clock: ClockTable, peak_hours: PeakHours?) -> List<Trade> {
-  var trades = List<Trade>(), ids = Set<Text>(), volume = 0
-  var products = Map<(Text, Load), Frozen<Hours>>()
-  rows.for_each<Row>(text, row => {
-    id = rows.name("id", row.id)
-    if ids.has(id) {
-      fail Refusal { message: "there's already a trade with the id {id}" }
-    }
-
-    ids.add(id)
-
-    counterparty = rows.name("counterparty", row.counterparty)
-    total = read_total(row.kwh)
-      else fail Refusal { message: "\"{row.kwh}\" isn't a whole number of kWh from 1 to 10^18" }
-
-    // This keeps any net of the trades from overflowing.
-    volume += total
-    if volume > max_kwh {
-      fail Refusal { message: "the trades add up to more than 10^18 kWh" }
-    }
-
-    hours = products.get_or_insert_by(
-      (row.period, row.load),
-      () => Frozen.of(delivery_hours(row.period, row.load, clock, peak_hours)),
-    )
-    trades.push(Trade { id, counterparty, side: row.side, total, hours })
-  })
-
-  trades
+  var book = Book {}
+  rows.for_each<Row>(text, row => book.add(row, clock, peak_hours))
+  book.trades
 }

@@ -1,6 +1,6 @@
 // Reads the counterparties' schedules, from one file or several.
 import csv
-import ./clock_table { ClockTable }
+import ./clock_table { ClockTable, Hour }
 import ./profile { Profile }
 import ./rows { Refusal }
 import ./trade { max_kwh }
@@ -16,24 +16,46 @@ type Quantity = Int where -max_kwh <= it <= max_kwh
 
 fn read_quantity(text: Str) -> Quantity? { Quantity.of(try text.to_int()) }
 
+spec fn Schedules.listed(self, counterparty: Str, hour: Hour) -> Int? {
+  (try @by_counterparty.get(counterparty)).kwh.get(hour)
+}
+
+fn Schedules.add(edit self, row: Row, clock: ClockTable) {
+  // A row fills one hour of its own counterparty's schedule, and never replaces another row.
+  claim if succeeds {
+    any ClockTable.read_hour(_, text) returned named {
+      text == row.hour and (old self).listed(row.counterparty, named) is none and every name: Text {
+        every hour: Hour {
+          @listed(name, hour)
+            == if name == row.counterparty and hour == named {
+              row.kwh.to_int()
+            } else {
+              (old self).listed(name, hour)
+            }
+        }
+      }
+    }
+  }
+
+  counterparty = rows.name("counterparty", row.counterparty)
+  hour = clock.read_hour(row.hour)
+  kwh = read_quantity(row.kwh)
+    else fail Refusal { message: "\"{row.kwh}\" isn't a whole number of kWh within ±10^18" }
+
+  // This keeps a run's total from overflowing.
+  @volume += kwh.abs()
+  if @volume > max_kwh {
+    fail Refusal { message: "the schedules add up to more than 10^18 kWh" }
+  }
+
+  edit schedule = @by_counterparty.get_or_insert(counterparty, Profile {})
+  if schedule.kwh.has(hour) {
+    fail Refusal { message: "{counterparty}'s schedule already has {row.hour}" }
+  }
+
+  schedule.kwh[hour] = kwh
+}
+
 pub fn Schedules.read(edit self, text: Str, clock: ClockTable) {
-  rows.for_each<Row>(text, row => {
-    counterparty = rows.name("counterparty", row.counterparty)
-    hour = clock.read_hour(row.hour)
-    kwh = read_quantity(row.kwh)
-      else fail Refusal { message: "\"{row.kwh}\" isn't a whole number of kWh within ±10^18" }
-
-    // This keeps a run's total from overflowing.
-    @volume += kwh.abs()
-    if @volume > max_kwh {
-      fail Refusal { message: "the schedules add up to more than 10^18 kWh" }
-    }
-
-    edit schedule = @by_counterparty.get_or_insert(counterparty, Profile {})
-    if schedule.kwh.has(hour) {
-      fail Refusal { message: "{counterparty}'s schedule already has {row.hour}" }
-    }
-
-    schedule.kwh[hour] = kwh
-  })
+  rows.for_each<Row>(text, row => @add(row, clock))
 }
