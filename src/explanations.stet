@@ -34,12 +34,16 @@ fn gap_from(trade: Trade, slip: Slip, hour: Hour) -> Int {
   moved_here - trade.kwh_at(hour)
 }
 
-// Says whether our net would equal their schedule, if we made the same slip.
-fn slip_explains(trade: Trade, slip: Slip, comparison: Comparison) -> Bool {
-  claim result == every hour in comparison.period.start..comparison.period.end {
+// Our net would equal their schedule, if we made the same slip.
+spec fn explains(trade: Trade, slip: Slip, comparison: Comparison) -> Bool {
+  every hour in comparison.period.start..comparison.period.end {
     comparison.theirs.at(hour)
       == comparison.ours.at(hour) - trade.delivers(hour) + scheduled(trade, slip, hour)
   }
+}
+
+fn slip_explains(trade: Trade, slip: Slip, comparison: Comparison) -> Bool {
+  claim result == explains(trade, slip, comparison)
 
   // Nearly every trade is ruled out here, by the first difference.
   fits_runs(trade, slip, comparison) and fits_own_hours(trade, slip, comparison)
@@ -86,12 +90,72 @@ fn fits_hour(trade: Trade, slip: Slip, comparison: Comparison, hour: Hour) -> Bo
     or gap_from(trade, slip, hour) == comparison.theirs.at(hour) - comparison.ours.at(hour)
 }
 
-// Says whether their quantity in this hour is the one that we have next to it. A schedule that's
-// only for the period has nothing to move in from outside it.
+// Their quantity in this hour is the one that we have next to it. A schedule that's only for the
+// period has nothing to move in from outside it.
+spec fn has_moved(comparison: Comparison, shift: Shift, hour: Hour) -> Bool {
+  comparison.theirs.at(hour) == our_kwh(comparison, hour - shift.hours)
+    or (comparison.theirs.at(hour) == 0
+      and not (comparison.period.start <= hour - shift.hours < comparison.period.end))
+}
+
+spec fn our_kwh(comparison: Comparison, hour: Int) -> Int {
+  if Int.min_value() <= hour <= Int.max_value() { comparison.ours.at(hour) } else { 0 }
+}
+
 fn is_shifted(comparison: Comparison, shift: Shift, hour: Hour) -> Bool {
+  claim result == has_moved(comparison, shift, hour)
+
   source = hour - shift.hours
   comparison.theirs.at(hour) == comparison.ours.at(source)
     or (comparison.theirs.at(hour) == 0 and not comparison.period.has(source))
+}
+
+// What a shift drops or doubles, if it begins or ends just before the hour `edge`.
+spec fn kwh_at_edge(comparison: Comparison, shift: Shift, edge: Int) -> Int {
+  our_kwh(comparison, min(edge, edge - shift.hours))
+}
+
+// A shift changes the total only by what's at its edges, so one with empty edges loses no power.
+pub proof fn only_edges_change_the_total(
+  comparison: Comparison,
+  shift: Shift,
+  start: Hour,
+  end: Hour,
+) {
+  require start <= end
+  claim range_list(start, end)
+      .sum(hour => our_kwh(comparison, hour - shift.hours) - our_kwh(comparison, hour))
+    == shift.hours * (kwh_at_edge(comparison, shift, start) - kwh_at_edge(comparison, shift, end))
+  decreases end - start
+
+  if start < end {
+    only_edges_change_the_total(comparison, shift, start, end - 1)
+  }
+}
+
+// The shift may have gone on from `edge` to `at`, which is near a clock change or ends the period.
+spec fn reaches(
+  comparison: Comparison,
+  shift: Shift,
+  edge: Hour,
+  at: Hour,
+  clock: ClockTable,
+) -> Bool {
+  (at == comparison.period.start or at == comparison.period.end or clock.is_near_change(at))
+    and every hour in min(edge, at)..max(edge, at) { has_moved(comparison, shift, hour) }
+}
+
+spec fn is_excused(
+  comparison: Comparison,
+  shift: Shift,
+  edge: Hour,
+  direction: Int,
+  clock: ClockTable,
+) -> Bool {
+  kwh_at_edge(comparison, shift, edge) == 0 or any at: Hour {
+    (if direction < 0 { at <= edge } else { at >= edge })
+      and reaches(comparison, shift, edge, at, clock)
+  }
 }
 
 // Whatever is delivered at the edge of a shift gets dropped or doubled. That can only be blamed on
@@ -104,21 +168,55 @@ fn is_plausible_edge(
   direction: Int,
   clock: ClockTable,
 ) -> Bool {
+  require direction is -1 | 1
+  claim result == is_excused(comparison, shift, edge, direction, clock)
+
   if comparison.ours.at(if shift is :late { edge - 1 } else { edge }) == 0 { return true }
 
   var at = edge
   while at != comparison.period.start
       and at != comparison.period.end
       and not clock.changes_near(at) {
+    invariant if direction < 0 { at <= edge } else { at >= edge }
+    invariant every hour in min(edge, at)..max(edge, at) { has_moved(comparison, shift, hour) }
+    invariant every passed: Hour {
+      if edge <= passed < at or at < passed <= edge {
+        not reaches(comparison, shift, edge, passed, clock)
+      }
+    }
+
     if not is_shifted(comparison, shift, min(at, at + direction)) { return false }
     at += direction
   }
 
+  prove reaches(comparison, shift, edge, at, clock)
   true
+}
+
+// The rule for a shifted stretch, as NOTES.md gives it.
+spec fn is_shifted_stretch(
+  span: Span,
+  shift: Shift,
+  comparison: Comparison,
+  clock: ClockTable,
+) -> Bool {
+  runs = comparison.runs
+  runs.size > 0
+    and span.start == runs[0].span.start
+    and span.end == runs[runs.size - 1].span.end
+    and span.end - span.start >= 2
+    and (every hour in span.start..span.end { has_moved(comparison, shift, hour) })
+    and (runs.sum(run => run.gap * (run.span.end - run.span.start)) == 0
+      or (is_excused(comparison, shift, span.start, -1, clock)
+        and is_excused(comparison, shift, span.end, 1, clock)))
 }
 
 // Returns the hours from the first difference to the last, if they have all been shifted.
 fn shifted_span(comparison: Comparison, shift: Shift, clock: ClockTable) -> Span? {
+  claim every span: Span {
+    (result == span) == is_shifted_stretch(span, shift, comparison, clock)
+  }
+
   claim if result is some(span) {
     every hour in comparison.period.start..comparison.period.end {
       if span.has(hour) {
