@@ -36,6 +36,7 @@ fn gap_from(trade: Trade, slip: Slip, hour: Hour) -> Int {
 
 // Our net would equal their schedule, if we made the same slip.
 spec fn explains(trade: Trade, slip: Slip, comparison: Comparison) -> Bool {
+  opaque
   every hour in comparison.period.start..comparison.period.end {
     comparison.theirs.at(hour)
       == comparison.ours.at(hour) - trade.delivers(hour) + scheduled(trade, slip, hour)
@@ -200,6 +201,7 @@ spec fn is_shifted_stretch(
   comparison: Comparison,
   clock: ClockTable,
 ) -> Bool {
+  opaque
   runs = comparison.runs
   runs.size > 0
     and span.start == runs[0].span.start
@@ -242,17 +244,78 @@ fn shifted_span(comparison: Comparison, shift: Shift, clock: ClockTable) -> Span
   if keeps_total or has_plausible_edges { span } else { none }
 }
 
+// A trade is named with a slip exactly when the schedule differs, and that slip explains it.
+pub spec fn names_the_right_trades(
+  found: [Explanation],
+  trades: [Trade],
+  comparison: Comparison,
+) -> Bool {
+  every id: Text {
+    every slip: Slip {
+      found.has(:trade(id, slip))
+        == (comparison.runs.size > 0
+          and any trade in trades { trade.id == id and explains(trade, slip, comparison) })
+    }
+  }
+}
+
+pub spec fn names_the_right_stretches(
+  found: [Explanation],
+  comparison: Comparison,
+  clock: ClockTable,
+) -> Bool {
+  every span: Span {
+    every shift: Shift {
+      found.has(:schedule(span, shift)) == is_shifted_stretch(span, shift, comparison, clock)
+    }
+  }
+}
+
+// The cause is one of these trades with one of these slips, and it explains the differences.
+spec fn is_among(
+  cause: Explanation,
+  trades: [Trade],
+  tried: [Slip],
+  comparison: Comparison,
+) -> Bool {
+  cause is :trade(id, slip)
+    and tried.has(slip)
+    and any trade in trades { trade.id == id and explains(trade, slip, comparison) }
+}
+
 // Returns every mistake that would explain the differences on its own.
 pub fn find(trades: [Trade], comparison: Comparison, clock: ClockTable) -> List<Explanation> {
+  claim names_the_right_trades(result, trades, comparison)
+  claim names_the_right_stretches(result, comparison, clock)
+
   var found = List<Explanation>()
   if comparison.agrees() { return found }
-  for slip in slips {
-    for trade in trades {
+  for slips_tried, slip in slips {
+    invariant every cause: Explanation {
+      found.has(cause) == is_among(cause, trades, slips[..slips_tried], comparison)
+    }
+
+    spec before = found
+    for tried, trade in trades {
+      invariant every cause: Explanation {
+        found.has(cause)
+          == (before.has(cause) or is_among(cause, trades[..tried], [slip], comparison))
+      }
+
       if slip_explains(trade, slip, comparison) { found.push(:trade(trade.id, slip)) }
     }
   }
 
-  for shift in Shift.all {
+  prove every slip: Slip { slips.has(slip) }
+  for tried, shift in Shift.all {
+    invariant names_the_right_trades(found, trades, comparison)
+    invariant every span: Span {
+      every each: Shift {
+        found.has(:schedule(span, each))
+          == (Shift.all[..tried].has(each) and is_shifted_stretch(span, each, comparison, clock))
+      }
+    }
+
     if shifted_span(comparison, shift, clock) is some(span) { found.push(:schedule(span, shift)) }
   }
 
