@@ -1,5 +1,5 @@
 // Compares our trades with each counterparty's schedule.
-import ./clock_table { ClockTable, Span }
+import ./clock_table { ClockTable, Hour, Span }
 import ./explanations { Explanation }
 import ./profile { Profile }
 import ./runs { Comparison }
@@ -12,6 +12,25 @@ pub data Finding {
   explanations: List<Explanation>,
 }
 
+// The finding compares these trades with this schedule, and has the explanations that fit.
+spec fn Finding.compares(
+  self,
+  trades: [Trade],
+  schedule: Profile?,
+  period: Span,
+  clock: ClockTable,
+) -> Bool {
+  opaque
+  @has_schedule == (schedule is not none)
+    and @comparison.period == period
+    and (every hour: Hour {
+      @comparison.ours.at(hour) == trades.sum(trade => trade.delivers(hour))
+    })
+    and (every hour: Hour { @comparison.theirs.at(hour) == (schedule?.at(hour) else 0) })
+    and explanations.names_the_right_trades(@explanations, trades, @comparison)
+    and explanations.names_the_right_stretches(@explanations, @comparison, clock)
+}
+
 fn compare(
   counterparty: Str,
   trades: [Trade],
@@ -19,9 +38,40 @@ fn compare(
   period: Span,
   clock: ClockTable,
 ) -> Finding {
+  claim result.counterparty == counterparty and result.compares(trades, schedule, period, clock)
+
   comparison = Comparison(profile.net(trades), schedule else Profile {}, period)
   found = explanations.find(trades, comparison, clock)
   Finding { counterparty, has_schedule: schedule is not none, comparison, explanations: found }
+}
+
+spec fn trades_with(name: Str, trades: [Trade]) -> [Trade] {
+  trades.filter(trade => trade.counterparty == name)
+}
+
+spec fn is_counterparty(name: Str, trades: [Trade], schedules: Map<Text, Profile>) -> Bool {
+  schedules.has(name) or any trade in trades { trade.counterparty == name }
+}
+
+// Someone who has only a schedule gets an empty group.
+fn group_trades(trades: [Trade], schedules: Map<Text, Profile>) -> Map<Text, List<Trade>> {
+  claim every name: Text { result.has(name) == is_counterparty(name, trades, schedules) }
+  claim every name, group in result { identical(group, trades_with(name, trades)) }
+
+  var groups = trades.group_by(trade => trade.counterparty)
+  for name, _ in schedules {
+    invariant every other: Text {
+      groups.has(other)
+        == ((schedules.has(other) and not _rest.has(other))
+          or any trade in trades { trade.counterparty == other })
+    }
+
+    invariant every other, group in groups { identical(group, trades_with(other, trades)) }
+
+    _ = groups.get_or_insert(name, [])
+  }
+
+  groups
 }
 
 // Returns a finding for everyone who has a trade or a schedule, in order of name.
@@ -31,8 +81,27 @@ pub fn compare_all(
   period: Span,
   clock: ClockTable,
 ) -> List<Finding> {
-  var by_counterparty = trades.group_by(trade => trade.counterparty)
-  for name, _ in schedules { _ = by_counterparty.get_or_insert(name, []) }
+  // Each of them is reported, and nobody else is.
+  claim every name: Text {
+    is_counterparty(name, trades, schedules)
+      == any finding in result { finding.counterparty == name }
+  }
+
+  // Nobody is reported twice.
+  claim every i in 1..result.size { result[i - 1].counterparty < result[i].counterparty }
+
+  // A finding takes in all of that counterparty's trades and its schedule, and nobody else's.
+  claim every finding in result {
+    own_trades = trades_with(finding.counterparty, trades)
+    finding.compares(own_trades, schedules.get(finding.counterparty), period, clock)
+  }
+
+  by_counterparty = group_trades(trades, schedules)
   names = by_counterparty.keys().sorted()
+  prove every name: Text { names.has(name) == by_counterparty.has(name) }
+  prove every name in names {
+    by_counterparty.has(name) and identical(by_counterparty[name], trades_with(name, trades))
+  }
+
   names.map(name => compare(name, by_counterparty[name], schedules.get(name), period, clock))
 }

@@ -52,6 +52,16 @@ fn compared_period(options: Check, clock: ClockTable) -> Span {
 }
 
 fn check(trades: [Trade], files: [cli.File], period: Span, clock: ClockTable) -> u8 {
+  // The exit code is 0 if every finding agrees, and otherwise 1.
+  claim if succeeds {
+    any findings.compare_all(compared, _, hours, _) returned all {
+      compared == trades
+        and hours == period
+        and result
+          == if every finding in all { finding.comparison.runs.is_empty() } { 0 } else { 1 }
+    }
+  }
+
   var received = Schedules.new()
   for file in files { read_file(file, text => received.read(text, clock)) }
   found = findings.compare_all(trades, received.by_counterparty, period, clock)
