@@ -6,6 +6,7 @@ Pass a number of trades to try another size.
 """
 import calendar
 import collections
+import itertools
 import os
 import random
 import subprocess
@@ -35,9 +36,10 @@ def new_year(year):
 
 
 local = {hour: time.localtime(hour * 3600) for hour in range(new_year(2026), new_year(2031))}
+changes = [hour for hour, now in local.items() if local.get(hour - 1, now).tm_isdst != now.tm_isdst]
 write("clock.csv", "utc,offset", [
-    time.strftime("%Y-%m-%d %H:%M", time.gmtime(hour * 3600)) + f",+0{1 + now.tm_isdst}:00"
-    for hour, now in local.items() if local.get(hour - 1, now).tm_isdst != now.tm_isdst
+    time.strftime("%Y-%m-%d %H:%M", time.gmtime(hour * 3600)) + f",+0{1 + local[hour].tm_isdst}:00"
+    for hour in changes
 ])
 write("peak.csv", "days,from,to", ["Mon-Fri,08:00,20:00"])
 
@@ -56,48 +58,210 @@ for hour, now in local.items():
         for kind, period in enumerate([quarter, label[hour][:7], label[hour][:10], label[hour]]):
             for load in ["base", "peak" if is_peak else "offpeak"]:
                 products[kind][period, load].append(hour)
-products = [list(kind.items()) for kind in products]
 
-names = ["agrees", "late", "omits", "wrong"]
-net = {name: collections.Counter() for name in names}
-trade_rows, omitted = [], None
-for number in range(trade_count):
-    (period, load), hours = random.choice(random.choice(products))
-    name, sign, total = random.choice(names), random.choice([1, -1]), random.randint(1, 10**8)
-    trade_rows.append(f"T{number},{name},{'buy' if sign > 0 else 'sell'},{period},{load},{total}")
+Trade = collections.namedtuple("Trade", "id name sign period load total")
 
-    # Each hour takes its share of what's left, rounded up.
-    deliveries = {}
+
+def hours_of(period, load="base"):
+    return next(kind[period, load] for kind in products if (period, load) in kind)
+
+
+def deliveries(trade):
+    """Each hour takes its share of what's left, rounded up."""
+    hours, left, shares = hours_of(trade.period, trade.load), trade.total, {}
     for done, hour in enumerate(hours):
-        kwh = -(-total // (len(hours) - done))
-        total -= kwh
-        deliveries[hour] = sign * kwh
-    net[name].update(deliveries)
-    if name == "omits" and "Q4" in period:
-        omitted = number, deliveries
-write("trades.csv", "id,counterparty,side,period,load,kwh", trade_rows)
+        kwh = -(-left // (len(hours) - done))
+        left -= kwh
+        shares[hour] = trade.sign * kwh
+    return shares
 
 
-def schedule_rows():
-    return [f"{name},{label[hour]},{kwh}" for name in names for hour, kwh in net[name].items()]
+def write_trades(trades):
+    """Writes trades.csv, and returns the net with each counterparty."""
+    write("trades.csv", "id,counterparty,side,period,load,kwh", [
+        f"{id},{name},{'buy' if sign > 0 else 'sell'},{period},{load},{total}"
+        for id, name, sign, period, load, total in trades
+    ])
+    nets = collections.defaultdict(collections.Counter)
+    for trade in trades:
+        nets[trade.name].update(deliveries(trade))
+    return dict(nets)
 
 
-code, lines = run("net", "trades.csv")
-assert code == 0 and sorted(lines[1:]) == sorted(schedule_rows())
+def schedule_rows(profiles):
+    return [
+        f"{name},{label[hour]},{kwh}"
+        for name, profile in profiles.items() for hour, kwh in sorted(profile.items())
+    ]
 
-net["late"] = {hour + 1: kwh for hour, kwh in net["late"].items()}
-net["omits"].subtract(omitted[1])
-for hour in list(net["wrong"]):
-    if label[hour].startswith("2028-10-29"):
-        net["wrong"][hour] += 10**9
-write("schedules.csv", "counterparty,hour,kwh", schedule_rows())
 
-code, lines = run("check", "trades.csv", "schedules.csv")
-verdicts = [line for line in lines if not line.startswith(("  20", "  first hour"))]
-assert code == 1 and len(verdicts) == 7, verdicts
-assert verdicts[0] == "agrees: the schedule agrees", verdicts
-assert verdicts[2].endswith("they have everything one hour late."), verdicts
-assert verdicts[4].endswith(f"they have left out trade T{omitted[0]}."), verdicts
-assert verdicts[5] == "wrong: the schedule differs in 25 hours", verdicts
-assert lines[-2].split()[:5] == ["2028-10-29", "00:00", "2028-10-29", "23:00", "25"], lines[-2]
-assert lines[-1] == "  No shifted hour or single omitted trade explains this.", lines[-1]
+def expect(arguments, code, lines):
+    """Compares all of the output, apart from the spaces that line up a table."""
+    actual_code, actual = run(*arguments)
+    for number, (got, wanted) in enumerate(itertools.zip_longest(actual, lines, fillvalue="-")):
+        assert got.split() == wanted.split(), (arguments, lines[:number][-8:], got, wanted)
+    assert actual_code == code, (arguments, actual_code)
+
+
+def expect_hours(trades):
+    write_trades(trades)
+    expect(["hours", "trades.csv"], 0, ["id,counterparty,hour,kwh"] + [
+        f"{trade.id},{trade.name},{label[hour]},{kwh}"
+        for trade in trades for hour, kwh in deliveries(trade).items()
+    ])
+
+
+def expect_net_and_position(nets):
+    expect(["net", "trades.csv"], 0, ["counterparty,hour,kwh"] + schedule_rows(nets))
+    expect(["position", "trades.csv"], 0, ["hour,kwh"] + [
+        f"{label[hour]},{sum(net[hour] for net in nets.values())}"
+        for hour in sorted(set().union(*nets.values()))
+    ])
+
+
+def run_table(ours, theirs, differing):
+    yield "first hour last hour hours our kWh their kWh each hour"
+
+    # An hour less its position stays the same for as long as the hours are consecutive.
+    key = {hour: (hour - at, theirs[hour] - ours[hour]) for at, hour in enumerate(differing)}
+    for (_, gap), group in itertools.groupby(differing, key.get):
+        hours = list(group)
+        our_kwh, their_kwh = (sum(side[hour] for hour in hours) for side in (ours, theirs))
+        yield f"{label[hours[0]]} {label[hours[-1]]} {len(hours)} {our_kwh} {their_kwh} {gap:+}"
+
+
+def trade_causes(trades, ours, theirs, compared, differing):
+    """Makes each slip in our own net, and sees whether that gives their schedule."""
+    gaps = {hour: theirs[hour] - ours[hour] for hour in differing}
+    slips = [
+        (None, "an omitted trade: they have left out trade {}"),
+        (-1, "a shifted hour: they have trade {} one hour early"),
+        (1, "a shifted hour: they have trade {} one hour late"),
+    ]
+    for (step, cause), trade in itertools.product(slips, trades):
+        hours = hours_of(trade.period)
+        if differing[0] < hours[0] - 1 or differing[-1] > hours[-1] + 1:
+            continue  # This only saves time.
+        booked, change = deliveries(trade), collections.Counter()
+        change.subtract(booked)
+        if step:
+            change.update({hour + step: kwh for hour, kwh in booked.items()})
+        if {hour: kwh for hour, kwh in change.items() if kwh and hour in compared} == gaps:
+            yield cause.format(trade.id)
+
+
+def stretch_causes(ours, theirs, compared, differing):
+    """Tries every start and end that a shift of all the differing hours could have."""
+    first, last = differing[0], differing[-1]
+    for step, word in [(-1, "early"), (1, "late")]:
+        def fits(hour):
+            allowed = [ours[hour - step]] + ([] if hour - step in compared else [0])
+            return hour in compared and theirs[hour] in allowed
+
+        def is_excused(edge, is_start):
+            # Shift the hours on one side of the edge, and see which aren't then used just once.
+            uses = collections.Counter(
+                hour - step if (hour >= edge) == is_start else hour
+                for hour in range(edge - 3, edge + 3)
+            )
+            return (
+                all(uses[hour] == 1 or ours[hour] == 0 for hour in range(edge - 2, edge + 2))
+                or edge in (compared.start, compared.stop)
+                or any(abs(edge - change) <= 1 for change in changes)
+            )
+
+        if len(differing) < 2 or not all(map(fits, range(first, last + 1))):
+            continue
+        firsts = itertools.takewhile(fits, itertools.count(first, -1))
+        lasts = itertools.takewhile(fits, itertools.count(last))
+        if sum(theirs[hour] - ours[hour] for hour in differing) == 0 or (
+            any(is_excused(hour, True) for hour in firsts)
+            and any(is_excused(hour + 1, False) for hour in lasts)
+        ):
+            stretch = f"from {label[first]} to {label[last]}"
+            yield f"a shifted hour: {stretch} they have everything one hour {word}"
+
+
+def report(name, trades, ours, schedule, compared):
+    theirs = collections.Counter(schedule)
+    differing = sorted(
+        hour for hour in {*ours, *theirs} if hour in compared and ours[hour] != theirs[hour]
+    )
+    if not differing:
+        return [f"{name}: {'the schedule agrees' if schedule else 'no schedule, and nothing is due'}"]
+
+    verdict = "the schedule differs" if schedule else "no schedule, but power is due"
+    causes = [
+        *trade_causes(trades, ours, theirs, compared, differing),
+        *stretch_causes(ours, theirs, compared, differing),
+    ]
+    return [
+        f"{name}: {verdict} in {len(differing)} hour{'s' if len(differing) > 1 else ''}",
+        *run_table(ours, theirs, differing),
+        *(f"{'Or' if index else 'Explained'} by {cause}." for index, cause in enumerate(causes)),
+        *([] if causes else ["No shifted hour or single omitted trade explains this."]),
+    ]
+
+
+def expect_check(trades, nets, schedules, period=None):
+    """Returns each counterparty's report."""
+    rows = schedule_rows(schedules)
+    random.shuffle(rows)
+    write("some.csv", "counterparty,hour,kwh", rows[::2])
+    write("more.csv", "counterparty,hour,kwh", rows[1::2])
+
+    hours = hours_of(period) if period else list(local)
+    compared = range(hours[0], hours[-1] + 1)
+    reports = {}
+    for name in sorted({*nets, *schedules}):
+        own_trades = [trade for trade in trades if trade.name == name]
+        ours = nets.get(name, collections.Counter())
+        reports[name] = report(name, own_trades, ours, schedules.get(name), compared)
+
+    expect(
+        ["check", "trades.csv", "some.csv", "more.csv", *(["--period", period] if period else [])],
+        1 if any(len(lines) > 1 for lines in reports.values()) else 0,
+        [line for lines in reports.values() for line in lines],
+    )
+    return reports
+
+
+def test_large_book():
+    choices = [list(kind) for kind in products]
+    trades = [
+        Trade(
+            f"T{number}",
+            random.choice(["agrees", "late", "omits", "wrong"]),
+            random.choice([1, -1]),
+            *random.choice(random.choice(choices)),
+            random.randint(1, 10**8),
+        )
+        for number in range(trade_count)
+    ]
+    expect_hours(trades[:300])  # All of them would make five million lines.
+    nets = write_trades(trades)
+    expect_net_and_position(nets)
+
+    omitted = next(trade for trade in trades if trade.name == "omits" and "Q4" in trade.period)
+    schedules = {name: net.copy() for name, net in nets.items()}
+    schedules["late"] = {hour + 1: kwh for hour, kwh in nets["late"].items()}
+    schedules["omits"].subtract(deliveries(omitted))
+    schedules["wrong"].update({hour: 10**9 for hour in hours_of("2028-10-29")})
+
+    # The model has to find what was planted, as well as agree with the program.
+    reports = expect_check(trades, nets, schedules)
+    assert reports["agrees"] == ["agrees: the schedule agrees"]
+    assert reports["late"][-1].startswith("Explained by a shifted hour: from ")
+    assert reports["late"][-1].endswith("they have everything one hour late.")
+    assert reports["omits"][-1] == (
+        f"Explained by an omitted trade: they have left out trade {omitted.id}."
+    )
+    assert reports["wrong"][0] == "wrong: the schedule differs in 25 hours"
+    assert reports["wrong"][-2].startswith("2028-10-29 00:00 2028-10-29 23:00 25 ")
+    assert reports["wrong"][-1] == "No shifted hour or single omitted trade explains this."
+
+    for period in [omitted.period, "2028-10"]:
+        expect_check(trades, nets, schedules, period)
+
+
+test_large_book()
