@@ -1,5 +1,5 @@
 #!/usr/bin/env python3
-"""Compares the built program, $PROGRAM, with a plain model, on a large random book.
+"""Compares the built program, $PROGRAM, with a plain model, on random books.
 
 The model gets its clock changes from the C library's time zone rules, and not from a table.
 Pass a number of trades to try another size.
@@ -188,7 +188,8 @@ def report(name, trades, ours, schedule, compared):
         hour for hour in {*ours, *theirs} if hour in compared and ours[hour] != theirs[hour]
     )
     if not differing:
-        return [f"{name}: {'the schedule agrees' if schedule else 'no schedule, and nothing is due'}"]
+        verdict = "the schedule agrees" if schedule else "no schedule, and nothing is due"
+        return [f"{name}: {verdict}"]
 
     verdict = "the schedule differs" if schedule else "no schedule, but power is due"
     causes = [
@@ -264,4 +265,60 @@ def test_large_book():
         expect_check(trades, nets, schedules, period)
 
 
+def make_mistake(schedule, trades, hours):
+    mistake = random.choice(["omit", "move", "miscount", "stretch", "stretch", "stretch"])
+    step = random.choice([-1, 1])
+    if mistake == "stretch":
+        start, end = sorted(random.sample(hours, 2))
+        for hour, kwh in [(hour, schedule[hour - step]) for hour in range(start, end)]:
+            schedule[hour] = kwh
+    elif mistake == "miscount" or not trades:
+        schedule[random.choice(hours)] += step
+    else:
+        booked = deliveries(random.choice(trades))
+        schedule.subtract(booked)
+        if mistake == "move":
+            schedule.update({hour + step: kwh for hour, kwh in booked.items()})
+
+
+def test_small_books(day):
+    """Each counterparty trades a few hours around the day's start or end, and may make mistakes.
+
+    The quantities are small, so that trades often look alike, cancel out or make a flat load.
+    """
+    trades, hours_by_name = [], {}
+    for number in range(1000):
+        name = f"C{number}"
+        midnight = random.choice([hours_of(day)[0], hours_of(day)[-1] + 1])
+        hours_by_name[name] = range(midnight - 4, midnight + 8)
+        periods = [label[hour] for hour in random.choices(hours_by_name[name], k=number % 16)]
+        for period in periods + random.choice([[], [day]]):
+            sign, total = random.choice([1, 1, -1]), random.randint(1, 2 * len(hours_of(period)))
+            trades.append(Trade(f"T{len(trades)}", name, sign, period, "base", total))
+    random.shuffle(trades)
+    nets = write_trades(trades)
+    expect_net_and_position(nets)
+
+    schedules = {}
+    for name, hours in hours_by_name.items():
+        schedule = collections.Counter(nets.get(name))
+        for _ in range(random.choice([0, 1, 1, 1, 1, 2])):
+            make_mistake(schedule, [trade for trade in trades if trade.name == name], hours)
+        sent = random.choices([list(schedule), hours_of(day), []], weights=[15, 4, 1])[0]
+        if sent:
+            schedules[name] = {hour: schedule[hour] for hour in sent}
+
+    for period in [None, day]:
+        printed = str(expect_check(trades, nets, schedules, period))
+        for outcome in [
+            "agrees", "power is due", "left out", "they have trade", "Or by", "No shifted hour",
+            "everything one hour early", "everything one hour late",
+        ]:
+            assert outcome in printed, (day, period, outcome)
+    expect_check(trades, nets, schedules, label[hours_of(day)[3]])
+    expect_check(trades, nets, nets)
+
+
 test_large_book()
+for day in ["2027-03-28", "2027-06-01", "2027-10-31"]:
+    test_small_books(day)
