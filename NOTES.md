@@ -28,4 +28,5 @@
 - Every explanation that fits is listed, as when two trades are alike.
 - A shifted stretch must have at least two differing hours. Unless its total matches ours, each edge that drops or doubles power must be at most one hour from a clock change, or exactly at an end of `--period`. In Germany, that's where 02:00A, 02:00B or 03:00 begins in autumn, and 01:00, 03:00 or 04:00 in spring.
 - A flat load looks the same when it's shifted, so such an edge may lie outside the differing hours, as far out as our net stays flat.
+- If the output can't be written, as on a full disk, the exit code is 101.
 - Nothing is printed on standard output if any input is refused. Only the first mistake is named.

@@ -71,6 +71,11 @@ test "clocks may change at midnight, and be behind UTC" {
   expect short_day.size() == 23 and clock.local(short_day.start).text() == "2027-09-05 01:00"
 }
 
+test "changes may be just two days apart" {
+  clock = read("utc,offset\n2026-10-25 01:00,+01:00\n2026-10-27 01:00,+02:00")
+  expect clock.read_period("2026-10-26").size() == 24
+}
+
 test "a table that can't be right is refused" {
   (second_row, complaint) = each(
     ("", "the table needs a change before"),

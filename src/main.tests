@@ -161,6 +161,15 @@ test "check says when everything is an hour late" with scenarios {
   })
 }
 
+test "the largest trade can be compared with the largest opposite schedule" with scenarios {
+  most = "1000000000000000000"
+  with_trades("1,Nord,buy,2027-06-01 00:00,base,{most}", () => {
+    result = check_against("Nord,2027-06-01 00:00,-{most}")
+    expect result.exit_code == 1
+    expect result.stdout.contains("1  {most}  -{most}  -2000000000000000000\n")
+  })
+}
+
 table InputFile | text: Str {
   clock         | german_changes
   peak          | weekday_peak

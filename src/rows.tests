@@ -21,3 +21,9 @@ test outcome {
   "name;value\n"                          => "the first line has no column named name"
   "name,value\na,1,500\n"                 => "a row has a different number of cells than the header, on line 2"
 }
+
+test "a name can't hold anything that would move the cursor" {
+  expect name("id", "A{Char(u8(each(0, 8, 9, 10, 13, 27, 127)))}B") fails Refusal {
+    message: "the id has a control character",
+  }
+}

@@ -21,3 +21,9 @@ TZ=Pacific/Auckland "$PROGRAM" hours --clock clock.csv trades.csv > hours.csv
 hours_and_total() { awk -F, -v id="$1" '$1 == id { n++; kwh += $4 } END { print n, kwh }' hours.csv; }
 test "$(hours_and_total short)" = '23 1000'
 test "$(hours_and_total long)" = '25 -1001'
+
+# Output that was lost mustn't pass for an answer.
+code=0
+"$PROGRAM" hours --clock clock.csv trades.csv > /dev/full 2> error.txt || code=$?
+test "$code" = 101
+grep -q '^powerhours: the output is incomplete' error.txt
