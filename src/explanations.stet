@@ -179,7 +179,6 @@ fn is_plausible_edge(
       and at != comparison.period.end
       and not clock.changes_near(at) {
     invariant if direction < 0 { at <= edge } else { at >= edge }
-    invariant every hour in min(edge, at)..max(edge, at) { has_moved(comparison, shift, hour) }
     invariant every passed: Hour {
       if edge <= passed < at or at < passed <= edge {
         not reaches(comparison, shift, edge, passed, clock)
@@ -306,9 +305,7 @@ pub fn find(trades: [Trade], comparison: Comparison, clock: ClockTable) -> List<
     }
   }
 
-  prove every slip: Slip { slips.has(slip) }
   for tried, shift in Shift.all {
-    invariant names_the_right_trades(found, trades, comparison)
     invariant every span: Span {
       every each: Shift {
         found.has(:schedule(span, each))

@@ -86,11 +86,6 @@ pub proof fn each_difference_is_in_one_run(comparison: Comparison, hour: Hour) {
   spec differs =
     comparison.period.has(hour) and comparison.theirs.at(hour) != comparison.ours.at(hour)
   claim comparison.runs.count(run => run.span.has(hour)) == if differs { 1 } else { 0 }
-
-  prove every done in 1..comparison.runs.size + 1 {
-    comparison.runs[..done].count(run => run.span.has(hour))
-      <= if hour < comparison.runs[done - 1].span.end { 1 } else { 0 }
-  }
 }
 
 pub spec fn Comparison.gap_at(self, hour: Hour) -> Int { gap_at(@ours, @theirs, hour) }
