@@ -50,17 +50,35 @@ A period is `2027-Q4`, `2027-10`, `2027-10-31` or an hour. An hour is named by i
 
 ## How sure it is
 
-**Proved,** for any trades, schedules and clock table, once they have been read:
-- A trade's hourly quantities add up exactly to its total, and each is less than 1 kWh from an even share.
+**Proved** of hours, for any clock table and peak hours, once a text has been read as its dates or its hour:
 - A day, month or quarter has exactly the hours in which the table puts the clock on those dates, and a day has from 23 to 25.
-- A repeated hour with no mark is refused, and so is a skipped hour. Any hour that the table covers is accepted when it has the right mark.
-- The net of a set of trades is, in each hour, the sum of what they deliver.
-- The runs hold every compared hour that differs, once, with the right difference, and no other hour.
-- The test for an omitted or shifted trade passes exactly when that mistake turns our net into their schedule in every compared hour.
-- In a stretch that's found to be shifted, each of their hours has our quantity from the hour next to it (or 0, if that hour is outside `--period`), and all other compared hours agree.
+- A period is accepted exactly when its days lie between the table's first and last change and, if it's an hour, it exists and has the right mark. So a repeated hour with no mark is refused, and so is a skipped hour.
+- A base trade gets all of its period's hours. A peak trade gets those whose local weekday and hour are in a row of the peak hours, and an offpeak trade gets the rest.
+- A trade's hourly quantities add up exactly to its total, and each is less than 1 kWh from an even share.
 
-**Checked on every call:** a date or time from glibc's `strptime` and `timegm` is only used if it writes back as the same text. The C code runs in a sandbox.
+**Proved** of each row that's accepted:
+- A trade's row adds one trade, with that row's id, counterparty, side and total, and the hours that were worked out for its period and load.
+- A schedule's row fills just its own hour for its own counterparty, and never replaces another row.
 
-**Only tested:** reading the files, the dates of a month or quarter, which days the table covers, which hours are peak, grouping trades by counterparty, trying every trade as an explanation, whether a shifted stretch is plausible, and all that's printed. test/reference.py compares the built program with an independent model on 10,000 trades.
+**Proved** of `check`, for any trades, schedules and period, up to where the report is put into words:
+- Everyone who has a trade or a schedule is reported once, in order of name, and nobody else is.
+- Each one's own schedule is compared with the hourly sum of all of their trades, and of nobody else's.
+- Each compared hour that differs is in exactly one run, with the right difference, and no other hour is in any. The runs are in order, and no two could have been one.
+- A trade is named as omitted, early or late exactly when the schedule differs, and that mistake turns our net into their schedule in every compared hour.
+- In a stretch that's named as shifted, each of their hours has our quantity from the hour next to it (or 0, if that hour is outside `--period`), and all other compared hours agree. Such a stretch, from the first difference to the last, is named exactly when it meets the rule in NOTES.md on its length, total and edges.
+- If the report is written, the exit code is 0 if every schedule agrees, and otherwise 1.
+
+The proofs are about calls that finish. They don't rule out a panic or an endless loop.
+
+**Checked on every call:** a date or time from glibc's `strptime` and `timegm` is only used if it writes back as the same text. The C code runs in a sandbox. An overflow would stop the program, and never give a wrong number.
+
+**Only tested:**
+- reading CSV, the clock table and the peak hours, and which dates a day, month or quarter stands for
+- that every row of every file is taken in, that valid rows are accepted, and the other refusals in NOTES.md
+- that the files and `--period` reach the comparison, and that no explanation is listed twice
+- that the limit of 10^18 kWh prevents overflow
+- all that's printed, including a run's totals and how `net` groups the trades
+
+test/reference.py compares all that the four commands print with an independent model, with and without `--period`. It uses a book of 10,000 trades (300 for `hours`), and 3,000 small ones with random mistakes around the short day, the long day and an ordinary one.
 
 Checking 200,000 trades against three years of schedules for four counterparties took 1.3 seconds and 61 MB.
