@@ -161,6 +161,23 @@ test "check says when everything is an hour late" with scenarios {
   })
 }
 
+test "check says when an hour has been put on top of the one before it" with scenarios {
+  with_trades("Q,Nord,buy,2027-Q4,base,22090\nM,Nord,sell,2027-10,base,745", () => {
+    net = powerhours("net trades").stdout
+    write_file("schedule", net.replace("02:00A,9", "02:00A,18").replace("02:00B,9", "02:00B,0"))
+    result = powerhours("check trades schedule")
+    expect result.exit_code == 1
+    expect result.stdout == """
+      Nord: the schedule differs in 2 hours
+        first hour         last hour          hours  our kWh  their kWh  each hour
+        2027-10-31 02:00A  2027-10-31 02:00A      1        9         18         +9
+        2027-10-31 02:00B  2027-10-31 02:00B      1        9          0         -9
+        Explained by a shifted hour: they have moved all of 2027-10-31 02:00B one hour early.
+
+      """
+  })
+}
+
 test "the largest trade can be compared with the largest opposite schedule" with scenarios {
   most = "1000000000000000000"
   with_trades("1,Nord,buy,2027-06-01 00:00,base,{most}", () => {
