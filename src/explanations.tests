@@ -155,6 +155,30 @@ test "a shift may run past the ends of the period" {
   }
 }
 
+type SmallKwh = Int where -2 <= it <= 2
+type SmallNet = List<SmallKwh> where 1 <= it.size <= 8
+
+// The quantities are small, so that the load is often flat or has holes.
+test "moving any stretch of our net by an hour is explained" (
+  net: SmallNet,
+  from: u8,
+  count: u8,
+  shift: Shift,
+) {
+  start = germany().read_hour(each(ordinary_day, "2027-10-31 00:00"))
+  first = Int(from) % net.size
+  last = first + Int(count) % (net.size - first)
+  var ours = Profile {}, theirs = Profile {}
+  for index, kwh in net {
+    ours.kwh[start + index] = kwh
+    step = if first <= index <= last { shift.hours } else { 0 }
+    theirs.kwh.get_or_insert(start + index + step, 0) += kwh
+  }
+
+  comparison = Comparison(ours, theirs, clock_table.all_time)
+  expect find([], comparison, germany()).is_empty() == comparison.agrees()
+}
+
 // Few products, so that generated trades overlap around the long day.
 table Product     | cells: Str {
   weekday_peak    | "2027-10-29,peak"
