@@ -2,7 +2,7 @@
 
 ## Open questions about the spec
 - **Whose trade is omitted?** Taken to be one of ours that their schedule leaves out. A trade that only they have booked shows as differences with no explanation.
-- **What is a shifted hour?** Taken to be either one trade, or everything from the first difference to the last, placed one hour early or late.
+- **What is a shifted hour?** Taken to be one of three things, an hour early or late: one trade; a *shifted stretch*, in which each hour from the first difference to the last has its neighbor's quantity; or a *move*, in which all that's due in one or more consecutive hours is taken out and added an hour away.
 - **How near to a clock change must a shift begin or end?** Within one hour either way, if it drops or doubles power there. The whole rule is under "Other rules".
 - **Must one mistake explain everything?** Yes, for each counterparty. Two mistakes in one schedule give their runs and no explanation.
 - **Who gets the odd kilowatt-hours?** The trade's earliest hours, one each. A counterparty that rounds another way shows differences of 1 kWh.
@@ -28,5 +28,6 @@
 - Every explanation that fits is listed, as when two trades are alike.
 - A shifted stretch must have at least two differing hours. Unless its total matches ours, each edge that drops or doubles power must be at most one hour from a clock change, or exactly at an end of `--period`. In Germany, that's where 02:00A, 02:00B or 03:00 begins in autumn, and 01:00, 03:00 or 04:00 in spring.
 - A flat load looks the same when it's shifted, so such an edge may lie outside the differing hours, as far out as our net stays flat.
+- A move must land within `--period`. If it's also a shifted stretch, as when nothing is due on either side, it's named just as that.
 - If the output can't be written, as on a full disk, the exit code is 101.
 - Nothing is printed on standard output if any input is refused. Only the first mistake is named.

@@ -11,7 +11,10 @@ pub table Shift | hours: Int {
 // What a schedule may have done with one trade.
 pub type Slip = omitted | shifted(Shift)
 
-pub type Explanation = trade(id: Text, Slip) | schedule(Span, Shift)
+pub type Explanation =
+  | trade(id: Text, Slip)
+  | schedule(Span, Shift)  // Each of these hours has its neighbor's quantity in place of its own.
+  | moved(Span, Shift)     // What's due in these hours has been taken out, and added an hour away.
 
 const slips: [Slip; 3] = [:omitted, :shifted(:early), :shifted(:late)]
 
@@ -243,6 +246,68 @@ fn shifted_span(comparison: Comparison, shift: Shift, clock: ClockTable) -> Span
   if keeps_total or has_plausible_edges { span } else { none }
 }
 
+spec fn kwh_within(comparison: Comparison, span: Span, hour: Int) -> Int {
+  if span.start <= hour < span.end { our_kwh(comparison, hour) } else { 0 }
+}
+
+// Our net would equal their schedule, if we moved all that's due in `span` by an hour. The span
+// begins and ends with a delivery, and is compared both where it was and where it lands.
+spec fn is_moved_stretch(span: Span, shift: Shift, comparison: Comparison) -> Bool {
+  opaque
+  period = comparison.period
+  span.start < span.end
+    and comparison.ours.at(span.start) != 0
+    and our_kwh(comparison, span.end - 1) != 0
+    and period.start <= min(span.start, span.start + shift.hours)
+    and max(span.end, span.end + shift.hours) <= period.end
+    and every hour in period.start..period.end {
+      comparison.theirs.at(hour)
+        == comparison.ours.at(hour)
+          - kwh_within(comparison, span, hour)
+          + kwh_within(comparison, span, hour - shift.hours)
+    }
+}
+
+// A move's differences run from the hour that it empties to the last one that it reaches.
+proof fn extent_of_move(span: Span, shift: Shift, comparison: Comparison) {
+  require is_moved_stretch(span, shift, comparison)
+
+  spec runs = comparison.runs
+  spec first = min(span.start, span.start + shift.hours)
+  spec end = max(span.end, span.end + shift.hours)
+  claim runs.size > 0 and runs[0].span.start == first and runs[runs.size - 1].span.end == end
+
+  prove comparison.gap_at(first) != 0 and comparison.gap_at(end - 1) != 0
+  prove every run in runs { first <= run.span.start and run.span.end <= end }
+}
+
+fn moved_span(comparison: Comparison, shift: Shift) -> Span? {
+  claim every span: Span {
+    (result == span) == is_moved_stretch(span, shift, comparison)
+  }
+
+  prove every span: Span {
+    if is_moved_stretch(span, shift, comparison) {
+      comparison.runs.size > 0
+        and comparison.runs[0].span.start == min(span.start, span.start + shift.hours)
+        and comparison.runs[comparison.runs.size - 1].span.end
+          == max(span.end, span.end + shift.hours)
+    }
+  } by {
+    if is_moved_stretch(span, shift, comparison) { extent_of_move(span, shift, comparison) }
+  }
+
+  Span { start, end } = try comparison.extent()
+  span = if shift is :late { Span { start, end: end - 1 } } else { Span { start: start + 1, end } }
+  for hour in start..end {
+    stayed = if span.has(hour) { 0 } else { comparison.ours.at(hour) }
+    arrived = if span.has(hour - shift.hours) { comparison.ours.at(hour - shift.hours) } else { 0 }
+    if comparison.theirs.at(hour) != stayed + arrived { return none }
+  }
+
+  span
+}
+
 // A trade is named with a slip exactly when the schedule differs, and that slip explains it.
 pub spec fn names_the_right_trades(
   found: [Explanation],
@@ -258,6 +323,12 @@ pub spec fn names_the_right_trades(
   }
 }
 
+// With nothing due on either side, a move is also a shifted stretch, and is named just as that.
+spec fn is_only_moved(span: Span, shift: Shift, comparison: Comparison, clock: ClockTable) -> Bool {
+  is_moved_stretch(span, shift, comparison)
+    and every other: Span { not is_shifted_stretch(other, shift, comparison, clock) }
+}
+
 pub spec fn names_the_right_stretches(
   found: [Explanation],
   comparison: Comparison,
@@ -266,6 +337,7 @@ pub spec fn names_the_right_stretches(
   every span: Span {
     every shift: Shift {
       found.has(:schedule(span, shift)) == is_shifted_stretch(span, shift, comparison, clock)
+        and found.has(:moved(span, shift)) == is_only_moved(span, shift, comparison, clock)
     }
   }
 }
@@ -313,7 +385,18 @@ pub fn find(trades: [Trade], comparison: Comparison, clock: ClockTable) -> List<
       }
     }
 
-    if shifted_span(comparison, shift, clock) is some(span) { found.push(:schedule(span, shift)) }
+    invariant every span: Span {
+      every each: Shift {
+        found.has(:moved(span, each))
+          == (Shift.all[..tried].has(each) and is_only_moved(span, each, comparison, clock))
+      }
+    }
+
+    if shifted_span(comparison, shift, clock) is some(span) {
+      found.push(:schedule(span, shift))
+    } else if moved_span(comparison, shift) is some(span) {
+      found.push(:moved(span, shift))
+    }
   }
 
   found

@@ -60,9 +60,10 @@ fn shifts(first: Str, ours: [Int], theirs: [Int], period: Str? = none) -> Text {
   for index, kwh in theirs { their_profile.kwh[start + index] = kwh }
   found = find([], Comparison(our_profile, their_profile, span_of(period)), germany())
   found
-    .map(explanation => {
-      :schedule(span, shift) = explanation else panic("there are no trades")
-      "{span.start - start}..{span.end - start} {shift.name}"
+    .map(explanation => match explanation {
+      :schedule(span, shift) => "{span.start - start}..{span.end - start} {shift.name}"
+      :moved(span, shift) => "{span.start - start}..{span.end - start} moved {shift.name}"
+      :trade(_, _) => panic("there are no trades")
     })
     .join(", ")
 }
@@ -76,6 +77,15 @@ test "a whole schedule may be early or late" {
 
 test "so may a part of one, on top of a flat load" {
   expect shifts(ordinary_day, [3, 5, 8, 3, 3], [3, 3, 5, 8, 3]) == "1..4 late"
+}
+
+test "hours that are moved leave a hole, and add to the hour that they reach" {
+  expect shifts(ordinary_day, [3, 5, 8, 3], [3, 0, 13, 3]) == "1..2 moved late"
+  expect shifts(ordinary_day, [3, 5, 8, 3], [8, 8, 0, 3]) == "1..3 moved early"
+  expect shifts(ordinary_day, [3, 5, 8, 0], [3, 5, 0, 8]) == "2..3 moved late"
+  expect shifts(ordinary_day, [3, 5, 8, 3], [3, 0, 14, 3]) == ""
+  expect shifts(ordinary_day, [3, 5, 8, 3], [3, 1, 12, 3]) == ""
+  expect shifts(ordinary_day, [3, 5, 8, 3], [3, 0, 8, 8]) == ""
 }
 
 test "a shift doesn't explain a wrong quantity, or power that has gone missing" {

@@ -141,6 +141,7 @@ test "check names each trade that would explain the differences" with scenarios 
         2027-10-31 02:00A  2027-10-31 02:00A      1        7          0         -7
         2027-10-31 02:00B  2027-10-31 02:00B      1       45         52         +7
         Explained by a shifted hour: they have trade 4 one hour late.
+        Or by a shifted hour: they have moved all of 2027-10-31 02:00A one hour late.
       Süd: the schedule differs in 1 hour
         first hour         last hour          hours  our kWh  their kWh  each hour
         2027-10-31 02:00A  2027-10-31 02:00A      1      -14         -7         +7

@@ -51,6 +51,11 @@ fn cause(explanation: Explanation, clock: ClockTable) -> Text {
       last = clock.local(span.end - 1).text()
       "a shifted hour: from {first} to {last} they have everything one hour {shift.name}"
     }
+    :moved(span, shift) => {
+      first = clock.local(span.start).text()
+      hours = if span.size() == 1 { first } else { "{first} to {clock.local(span.end - 1).text()}" }
+      "a shifted hour: they have moved all of {hours} one hour {shift.name}"
+    }
   }
 }
 

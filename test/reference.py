@@ -150,6 +150,25 @@ def trade_causes(trades, ours, theirs, compared, differing):
             yield cause.format(trade.id)
 
 
+def move(profile, hours, step):
+    taken = {hour: profile[hour] for hour in hours}
+    profile.subtract(taken)
+    profile.update({hour + step: kwh for hour, kwh in taken.items()})
+
+
+def move_causes(ours, theirs, compared, differing, step, word):
+    """Moves our own net, with and without each end of the differences."""
+    for first, last in itertools.product(
+        [differing[0], differing[0] + 1], [differing[-1] - 1, differing[-1]]
+    ):
+        if ours[first] and ours[last] and first + step in compared and last + step in compared:
+            moved = ours.copy()
+            move(moved, range(first, last + 1), step)
+            if all(moved[hour] == theirs[hour] for hour in {*moved, *theirs} if hour in compared):
+                hours = label[first] + (f" to {label[last]}" if first < last else "")
+                yield f"a shifted hour: they have moved all of {hours} one hour {word}"
+
+
 def stretch_causes(ours, theirs, compared, differing):
     """Tries every start and end that a shift of all the differing hours could have."""
     first, last = differing[0], differing[-1]
@@ -170,16 +189,17 @@ def stretch_causes(ours, theirs, compared, differing):
                 or any(abs(edge - change) <= 1 for change in changes)
             )
 
-        if len(differing) < 2 or not all(map(fits, range(first, last + 1))):
-            continue
+        all_fit = len(differing) >= 2 and all(map(fits, range(first, last + 1)))
         firsts = itertools.takewhile(fits, itertools.count(first, -1))
         lasts = itertools.takewhile(fits, itertools.count(last))
-        if sum(theirs[hour] - ours[hour] for hour in differing) == 0 or (
+        if all_fit and (sum(theirs[hour] - ours[hour] for hour in differing) == 0 or (
             any(is_excused(hour, True) for hour in firsts)
             and any(is_excused(hour + 1, False) for hour in lasts)
-        ):
+        )):
             stretch = f"from {label[first]} to {label[last]}"
             yield f"a shifted hour: {stretch} they have everything one hour {word}"
+        else:
+            yield from move_causes(ours, theirs, compared, differing, step, word)
 
 
 def report(name, trades, ours, schedule, compared):
@@ -266,12 +286,14 @@ def test_large_book():
 
 
 def make_mistake(schedule, trades, hours):
-    mistake = random.choice(["omit", "move", "miscount", "stretch", "stretch", "stretch"])
+    mistake = random.choice(["omit", "move", "miscount", "stretch", "stretch", "stretch", "pile"])
     step = random.choice([-1, 1])
     if mistake == "stretch":
         start, end = sorted(random.sample(hours, 2))
         for hour, kwh in [(hour, schedule[hour - step]) for hour in range(start, end)]:
             schedule[hour] = kwh
+    elif mistake == "pile":
+        move(schedule, range(*sorted(random.sample(hours, 2))), step)
     elif mistake == "miscount" or not trades:
         schedule[random.choice(hours)] += step
     else:
@@ -312,7 +334,7 @@ def test_small_books(day):
         printed = str(expect_check(trades, nets, schedules, period))
         for outcome in [
             "agrees", "power is due", "left out", "they have trade", "Or by", "No shifted hour",
-            "everything one hour early", "everything one hour late",
+            "everything one hour early", "everything one hour late", "moved all of",
         ]:
             assert outcome in printed, (day, period, outcome)
     expect_check(trades, nets, schedules, label[hours_of(day)[3]])
