@@ -127,6 +127,20 @@ test "--period compares a short schedule with part of a long trade" with scenari
   })
 }
 
+test "an option that's given twice is refused" with scenarios {
+  with_trades("1,Nord,buy,2027-10-31,base,25", () => {
+    (extra, option) = each(
+      ("--period 2027-10-31 --period 2027-11-01", "--period"),
+      ("--peak peak", "--peak"),
+      ("--clock clock", "--clock"),
+    )
+
+    write_file("schedule", "counterparty,hour,kwh\n")
+    expect powerhours("check trades schedule {extra}")
+      == refusal("{option} was given twice (see --help)")
+  })
+}
+
 test "check names each trade that would explain the differences" with scenarios {
   with_trades("{hourly_trades}\n6,Süd,sell,2027-10-31 02:00A,base,7", () => {
     result = check_against("""
