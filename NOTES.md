@@ -18,6 +18,7 @@
 
 ## Other rules
 - Each change in the clock table must be on the hour, move the clock by exactly one hour, and come at least two days after the one before. A table that lacks a spring and its autumn together can't be told from one with no summer time that year.
+- An option that's given twice is refused.
 - A mark on an hour that isn't repeated is refused.
 - Dates need all their digits, so `2027-1-5` is refused.
 - A trade is refused if its id was already used, its total is 0, or it has no hours, as with peak load on a Sunday.

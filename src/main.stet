@@ -89,7 +89,7 @@ fn run(options: Options) -> u8 {
 }
 
 fn main() -> u8 {
-  options = cli.read<Options>("powerhours") catch e { return cli.report(e) }
+  options = cli.read<Options>("powerhours", reject_repeats: true) catch e { return cli.report(e) }
   run(options) catch e {
     match e {
       Refusal(refusal) => io.report(refused, "powerhours: {system.unquoted_line(refusal.message)}")
