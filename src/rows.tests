@@ -16,6 +16,9 @@ fn outcome(text: Str) -> Text {
 test outcome {
   "name,value\n"                          => ""
   "value,note,name\r\n 1 ,x,\"a, b\"\r\n" => "a, b=1;"
+  "name, value\na, 1\n"                   => "a=1;"
+  "\tname ,value\na,1\n"                  => "a=1;"
+  "name,value, value\na,1,2\n"            => "two columns have the same name, on line 1"
   "name,value\na,1\n\nb,bad\n"            => "line 4: that's bad"
   ""                                      => "the first line has no column named name"
   "name;value\n"                          => "the first line has no column named name"
