@@ -7,6 +7,7 @@ pub data Refusal { message: Text }
 pub fn for_each<Row: csv.Csv + Owned>(text: Str, handle: fn(Row) fails Refusal) {
   {
     var reader = csv.named_reader(text, ',')
+    reader.rename_columns(column => column.trim())
 
     // Without this, an empty or unrelated file would pass for a table with no rows.
     for column in csv.column_names<Row>() {
