@@ -30,3 +30,9 @@ test "a name can't hold anything that would move the cursor" {
     message: "the id has a control character",
   }
 }
+
+test "a name of nothing but spaces is blank" {
+  expect name("id", each("", "\u{a0}", "\u{3000}\u{2009}", "\u{200b}", "\u{feff}")) fails Refusal {
+    message: "the id is blank",
+  }
+}
