@@ -33,7 +33,7 @@ pub fn for_each<Row: csv.Csv + Owned>(text: Str, handle: fn(Row) fails Refusal) 
 
 // Names are printed in reports, where a line break or an escape code could forge a line.
 pub fn name(column: Str, cell: Str) -> Text {
-  if cell.is_empty() { fail Refusal { message: "the {column} is blank" } }
+  if cell.is_blank() { fail Refusal { message: "the {column} is blank" } }
   if cell.char_list().any(char => char.is_unsafe_to_print()) {
     fail Refusal { message: "the {column} has a control character" }
   }
