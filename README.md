@@ -67,7 +67,7 @@ A period is `2027-Q4`, `2027-10`, `2027-10-31` or an hour. An hour is named by i
 - A trade is named as omitted, early or late exactly when the schedule differs, and that mistake turns our net into their schedule in every compared hour.
 - In a stretch that's named as shifted, each of their hours has our quantity from the hour next to it (or 0, if that hour is outside `--period`), and all other compared hours agree. Such a stretch, from the first difference to the last, is named exactly when it meets the rule in NOTES.md on its length, total and edges.
 - Hours are named as moved exactly when moving all that's due in them by an hour turns our net into their schedule in every compared hour, and no stretch is named as shifted the same way. The named hours begin and end with a delivery, and lie within `--period` both before and after the move.
-- If the report is written, the exit code is 0 if every schedule agrees, and otherwise 1.
+- If the report is written, every file of schedules has been read, and the exit code is 0 if every schedule agrees, and otherwise 1. A command that's refused, or whose output is lost, never exits with 0 or 1.
 
 The proofs are about calls that finish. They don't rule out a panic or an endless loop.
 

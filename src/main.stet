@@ -62,6 +62,11 @@ fn check(trades: [Trade], files: [cli.File], period: Span, clock: ClockTable) ->
     }
   }
 
+  // No file of schedules is passed over.
+  claim if succeeds {
+    every file in files { read_file(file, _) returned _ }
+  }
+
   var received = Schedules.new()
   for file in files { read_file(file, text => received.read(text, clock)) }
   found = findings.compare_all(trades, received.by_counterparty, period, clock)
@@ -71,6 +76,10 @@ fn check(trades: [Trade], files: [cli.File], period: Span, clock: ClockTable) ->
 
 // All input is read before anything is printed, so a refusal never leaves half an answer.
 fn run(options: Options) -> u8 {
+  claim if succeeds and options.command is :check(_, files, _) {
+    any check(_, checked, _, _) returned code { checked == files and result == code }
+  }
+
   clock = read_file(options.clock, text => clock_table.read(text))
   peak_hours = options.peak.map(file => read_file(file, text => peak.read(text)))
   trades_file = match options.command {
@@ -89,6 +98,10 @@ fn run(options: Options) -> u8 {
 }
 
 fn main() -> u8 {
+  // Only a run that finishes can exit with 0 or 1, and it chooses which.
+  claim every run(_) returned code { result == code }
+  claim if result <= 1 { run returned _ }
+
   options = cli.read<Options>("powerhours", reject_repeats: true) catch e { return cli.report(e) }
   run(options) catch e {
     match e {
