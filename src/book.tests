@@ -34,6 +34,7 @@ test "a trade that can't be delivered as written is refused" {
     ("T,A,buy,2027-10,base,-5", "isn't a whole number"),
     ("T,A,buy,2027-10,base,99999999999999999999", "isn't a whole number"),
     ("T,A,buy,2027-10,base,{max_kwh}\nU,A,buy,2027-10,base,1", "line 3: the trades add up"),
+    ("T,A,sell,2027-10,base,{max_kwh}\nU,A,sell,2027-10,base,1", "line 3: the trades add up"),
     ("T,A,buy,2027-10,base,1\nT,B,buy,2027-11,base,1", "line 3: there's already a trade"),
     ("T,A,lend,2027-10,base,1", "side"),
     ("T,A,buy,2027-10,night,1", "load"),

@@ -85,6 +85,21 @@ test "our own net is a schedule that agrees" with scenarios {
   })
 }
 
+test "a name that needs quotes survives net, and each schedule may have a file" with scenarios {
+  with_trades("{hourly_trades}\n6,\"West, \"\"W\"\"\",buy,2027-10-31 03:00,base,9", () => {
+    net = powerhours("net trades").stdout
+    for index, row in net.lines()[1..] { write_file("s{index}", "counterparty,hour,kwh\n{row}") }
+    expect powerhours("check trades s0 s1 s2 s3 s4") == CommandResult {
+      stdout: """
+        Nord: the schedule agrees
+        Süd: the schedule agrees
+        West, "W": the schedule agrees
+
+        """,
+    }
+  })
+}
+
 test "check reports runs, a missing schedule and a stranger's" with scenarios {
   with_trades("{hourly_trades}\n6,West,buy,2027-Q1,base,9\n7,West,sell,2027-Q1,base,9", () => {
     result = check_against("""

@@ -1,5 +1,6 @@
 fn is_peak(hour: Str) -> Bool {
-  peak = read("days,from,to\nMon-Fri,08:00,20:00\nFri,19:00,21:00\nSun,22:00,24:00")
+  peak =
+    read("days,from,to\nMon-Fri,08:00,20:00\nFri,19:00,21:00\nSun,22:00,24:00\nSat-Sat,06:00,07:00")
   peak.has(calendar.read_wall_hour(hour) else panic("that's an hour"))
 }
 
@@ -12,6 +13,7 @@ test is_peak {
   "2027-01-04 20:00" => false
   "2027-01-08 08:00" => true
   "2027-01-08 20:00" => true
+  "2027-01-09 06:00" => true
   "2027-01-09 12:00" => false
   "2027-01-10 12:00" => false
   "2027-01-10 23:00" => true

@@ -31,6 +31,12 @@ test "a name can't hold anything that would move the cursor" {
   }
 }
 
+test "nor can it hold a line break or a change of direction from outside ASCII" {
+  expect name("id", "A{each("\u{85}", "\u{9b}", "\u{2028}", "\u{202e}")}B") fails Refusal {
+    message: "the id has a control character",
+  }
+}
+
 test "a name of nothing but spaces is blank" {
   expect name("id", each("", "\u{a0}", "\u{3000}\u{2009}", "\u{200b}", "\u{feff}")) fails Refusal {
     message: "the id is blank",
