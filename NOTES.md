@@ -1,10 +1,13 @@
 # Notes
 
 ## Open questions about the spec
+- **Should a clock table that skips a year be refused?** It's believed, as it can't be told from one with no summer time that year. So without its two rows for 2027, 2027-10-31 has 24 hours and a plain `02:00` is accepted. Refusing changes more than a year apart would catch that, but would also refuse a true table if summer time were paused.
 - **Whose trade is omitted?** Taken to be one of ours that their schedule leaves out. A trade that only they have booked shows as differences with no explanation.
 - **What is a shifted hour?** Taken to be one of three things, an hour early or late: one trade; a *shifted stretch*, in which each hour from the first difference to the last has its neighbor's quantity; or a *move*, in which all that's due in one or more consecutive hours is taken out and added an hour away.
 - **How near to a clock change must a shift begin or end?** Within one hour either way, if it drops or doubles power there. The whole rule is under "Other rules".
-- **Must one mistake explain everything?** Yes, for each counterparty. Two mistakes in one schedule give their runs and no explanation.
+- **May hours outside `--period` rule out an explanation?** They don't, as a schedule may be for just the period. So if only its first hour is missing, a base trade may be named as late, even though the schedule's rows outside the period show that it isn't.
+- **Can one wrong hour show a shift?** Only that of a single trade. So a flat load of several trades that's late for all of `--period` isn't explained, and nor is a flat long day that has only 24 hours.
+- **Must one mistake explain everything?** Yes, for each counterparty. Two mistakes in one schedule give their runs and no explanation. Swapping `02:00A` and `02:00B` may count as two, and so does ignoring summer time in two years.
 - **Who gets the odd kilowatt-hours?** The trade's earliest hours, one each. A counterparty that rounds another way shows differences of 1 kWh.
 - **Are public holidays peak?** They count as the weekday that they fall on.
 
@@ -17,18 +20,18 @@
 6. An explanation is only given if it accounts for every difference exactly.
 
 ## Other rules
-- Each change in the clock table must be on the hour, move the clock by exactly one hour, and come at least two days after the one before. A table that lacks a spring and its autumn together can't be told from one with no summer time that year.
+- Each change in the clock table must be on the hour, move the clock by exactly one hour, and come at least two days after the one before.
 - An option that's given twice is refused.
 - A mark on an hour that isn't repeated is refused.
 - Dates need all their digits, so `2027-1-5` is refused.
 - A trade is refused if its id was already used, its total is 0, or it has no hours, as with peak load on a Sunday.
 - A schedule that lists an hour twice is refused, even across files. Rows outside `--period` aren't compared, but must still be valid.
 - The trades together, and the schedules together, may not exceed 10^18 kWh, so that no sum overflows.
-- Names must match exactly, apart from spaces around them. They can't be blank or hold control characters. Extra columns are ignored.
+- Names must match exactly, apart from plain spaces and tabs around them, so a no-break space makes another name. They can't be blank or hold control characters. Extra columns are ignored.
 - A counterparty that has trades but no schedule is compared with zero, and so is one that has a schedule but no trades.
 - Every explanation that fits is listed, as when two trades are alike.
 - A shifted stretch must have at least two differing hours. Unless its total matches ours, each edge that drops or doubles power must be at most one hour from a clock change, or exactly at an end of `--period`. In Germany, that's where 02:00A, 02:00B or 03:00 begins in autumn, and 01:00, 03:00 or 04:00 in spring.
 - A flat load looks the same when it's shifted, so such an edge may lie outside the differing hours, as far out as our net stays flat.
 - A move must land within `--period`. If it's also a shifted stretch, as when nothing is due on either side, it's named just as that.
-- If the output can't be written, as on a full disk, the exit code is 101.
+- If the output can't be written, as on a full disk, the exit code is 101. If a pipe is closed, as by `head`, it's 141.
 - Nothing is printed on standard output if any input is refused. Only the first mistake is named.

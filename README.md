@@ -67,7 +67,7 @@ A period is `2027-Q4`, `2027-10`, `2027-10-31` or an hour. An hour is named by i
 - A trade is named as omitted, early or late exactly when the schedule differs, and that mistake turns our net into their schedule in every compared hour.
 - In a stretch that's named as shifted, each of their hours has our quantity from the hour next to it (or 0, if that hour is outside `--period`), and all other compared hours agree. Such a stretch, from the first difference to the last, is named exactly when it meets the rule in NOTES.md on its length, total and edges.
 - Hours are named as moved exactly when moving all that's due in them by an hour turns our net into their schedule in every compared hour, and no stretch is named as shifted the same way. The named hours begin and end with a delivery, and lie within `--period` both before and after the move.
-- If the report is written, every file of schedules has been read, and the exit code is 0 if every schedule agrees, and otherwise 1. A command that's refused, or whose output is lost, never exits with 0 or 1.
+- If the report is written, every file of schedules has been read, and the exit code is 0 if every schedule agrees, and otherwise 1.
 
 The proofs are about calls that finish. They don't rule out a panic or an endless loop.
 
@@ -76,8 +76,9 @@ The proofs are about calls that finish. They don't rule out a panic or an endles
 **Only tested:**
 - reading CSV, the clock table and the peak hours, and which dates a day, month or quarter stands for
 - that every row of every file is taken in, that valid rows are accepted, and the other refusals in NOTES.md
-- that the files and `--period` reach the comparison, and that no explanation is listed twice
+- that what's in the files and `--period` reach the comparison, and that no explanation is listed twice
 - that the limit of 10^18 kWh prevents overflow
+- that a refusal or lost output stops the command, with its own exit code
 - all that's printed, including a run's totals and how `net` groups the trades
 
 test/reference.py compares all that the four commands print with an independent model, with and without `--period`. It uses a book of 10,000 trades (300 for `hours`), and 3,000 small ones with random mistakes around the short day, the long day and an ordinary one.
