@@ -46,6 +46,27 @@ test "a refusal names its file and line, and prints no hours" with scenarios {
   })
 }
 
+test "a clock table that has lost a year is refused" with scenarios {
+  with_trades("Q1,Nord,buy,2027-Q4,base,22090000", () => {
+    write_file(
+      "clock",
+      """
+        utc,offset
+        2026-10-25 01:00,+01:00
+        2028-03-26 01:00,+02:00
+        2028-10-29 01:00,+01:00
+        """,
+    )
+
+    result = powerhours("net trades")
+    expect result.exit_code == 2
+    expect result == refusal(
+      "clock: line 3: a change must come at most 366 days after the one above, "
+        + "so rows may be missing"
+    )
+  })
+}
+
 const hourly_trades = """
   1,Nord,buy,2027-10-31 02:00B,base,50
   2,Süd,sell,2027-10-31 02:00B,base,20
