@@ -33,6 +33,9 @@ pub type ClockTable { changes: List<Change> }
   claim @changes.size >= 2
   claim every i in 1..@changes.size { follows(@changes[i - 1], @changes[i]) }
 
+  // No table has lost a year.
+  claim every i in 1..@changes.size { @changes[i].at - @changes[i - 1].at <= 8784 }
+
 // The position of the last of the first `count` changes that has happened by `hour`, or else 0.
 spec fn latest(changes: [Change], count: Int, hour: Int) -> Int {
   claim 0 <= result < max(count, 1)
@@ -289,6 +292,8 @@ fn read_change(row: Row) -> Change {
 pub fn read(text: Str) -> ClockTable {
   var changes = List<Change>()
   rows.for_each<Row>(text, row => {
+    invariant every i in 1..changes.size { follows(changes[i - 1], changes[i]) }
+
     change = read_change(row)
     if changes.last() is some(previous) and not can_follow(previous, change) {
       fail Refusal {

@@ -91,3 +91,24 @@ test "a table that can't be right is refused" {
   expect read("utc,offset\n2026-10-25 01:00,+01:00\n{second_row}") fails Refusal { message }
     and message.contains(complaint)
 }
+
+const german_rows: List<Text> = [
+  "2026-10-25 01:00,+01:00",
+  "2027-03-28 01:00,+02:00",
+  "2027-10-31 01:00,+01:00",
+  "2028-03-26 01:00,+02:00",
+  "2028-10-29 01:00,+01:00",
+  "2029-03-25 01:00,+02:00",
+  "2029-10-28 01:00,+01:00",
+  "2030-03-31 01:00,+02:00",
+]
+
+test "whichever rows the German table loses, it's accepted only if they were at its ends" {
+  kept = german_rows.filter(_ => each(true, false))
+  rows_left = kept.join("\n")
+  if kept.size >= 2 and german_rows.join("\n").contains(rows_left) {
+    expect read("utc,offset\n{rows_left}").changes.size == kept.size
+  } else {
+    expect read("utc,offset\n{rows_left}") fails Refusal { .. }
+  }
+}
