@@ -1,7 +1,6 @@
 # Notes
 
 ## Open questions about the spec
-- **Should a clock table that skips a year be refused?** It's believed, as it can't be told from one with no summer time that year. So without its two rows for 2027, 2027-10-31 has 24 hours and a plain `02:00` is accepted. Refusing changes more than a year apart would catch that, but would also refuse a true table if summer time were paused.
 - **Whose trade is omitted?** Taken to be one of ours that their schedule leaves out. A trade that only they have booked shows as differences with no explanation.
 - **What is a shifted hour?** Taken to be one of three things, an hour early or late: one trade; a *shifted stretch*, in which each hour from the first difference to the last has its neighbor's quantity; or a *move*, in which all that's due in one or more consecutive hours is taken out and added an hour away.
 - **How near to a clock change must a shift begin or end?** Within one hour either way, if it drops or doubles power there. The whole rule is under "Other rules".
@@ -18,9 +17,11 @@
 4. In each hour, our net with a counterparty is what we buy from them less what we sell to them.
 5. Every hour in which a schedule disagrees is reported once, and no other hour is.
 6. An explanation is only given if it accounts for every difference exactly.
+7. No answer comes from a clock table in which two neighboring changes are more than 366 days (8,784 hours) apart, by `utc`.
+8. The German clock table is refused if any rows are dropped from its middle, so it never gives a clock-change day 24 hours.
 
 ## Other rules
-- Each change in the clock table must be on the hour, move the clock by exactly one hour, and come at least two days after the one before.
+- Each change in the clock table must be on the hour, move the clock by exactly one hour, and come at least two days after the one before. A row that breaks one of these rules is refused for that, even if it's also more than 366 days after the one before.
 - An option that's given twice is refused.
 - A mark on an hour that isn't repeated is refused.
 - Dates need all their digits, so `2027-1-5` is refused.

@@ -46,9 +46,13 @@ All are CSV in UTF-8, with commas and a header. example/ has one of each.
 | Peak hours | `days` (such as `Sat` or `Mon-Fri`), `from`, `to` (whole local hours, up to `24:00`). An hour is peak if any row has it |
 | Clock changes | `utc` (when the clocks change), `offset` (from UTC, afterward). Only the days between the first and the last change can be used |
 
+Each clock change must come at most 366 days (8,784 hours) after the one above it, by `utc`. Otherwise rows may be missing, so every command refuses the table and names the later row's line, even if nothing is delivered in the gap. A true pause in summer time of more than 366 days looks the same, and is refused too.
+
 A period is `2027-Q4`, `2027-10`, `2027-10-31` or an hour. An hour is named by its local start, as in `2027-10-31 14:00`. When the clocks go back, `02:00A` is the first of the repeated hours and `02:00B` the second, and a plain `02:00` is refused.
 
 ## How sure it is
+
+**Proved** of the clock table, once its rows have been read as changes: no table is ever used in which two neighboring changes are more than 366 days apart.
 
 **Proved** of hours, for any clock table and peak hours, once a text has been read as its dates or its hour:
 - A day, month or quarter has exactly the hours in which the table puts the clock on those dates, and a day has from 23 to 25.
@@ -75,6 +79,7 @@ The proofs are about calls that finish. They don't rule out a panic or an endles
 
 **Only tested:**
 - reading CSV, the clock table and the peak hours, and which dates a day, month or quarter stands for
+- that the German table is refused if rows are dropped from its middle
 - that every row of every file is taken in, that valid rows are accepted, and the other refusals in NOTES.md
 - that what's in the files and `--period` reach the comparison, and that no explanation is listed twice
 - that the limit of 10^18 kWh prevents overflow

@@ -23,17 +23,31 @@ spec fn follows(earlier: Change, later: Change) -> Bool {
   later.at >= earlier.at + 48 and later.offset - earlier.offset is -1 | 1
 }
 
-fn can_follow(earlier: Change, later: Change) -> Bool {
-  claim result == follows(earlier, later)
+// The offset still alternates if a whole year's rows are lost, so only the gap gives that away.
+const max_days_apart = 366
 
-  later.at >= earlier.at + 48 and (later.offset - earlier.offset).abs() == 1
+fn check_neighbors(earlier: Change, later: Change) {
+  claim succeeds == (follows(earlier, later) and later.at - earlier.at <= 8784)
+
+  if later.at < earlier.at + 48 or (later.offset - earlier.offset).abs() != 1 {
+    fail Refusal {
+      message: "a change must move the clock by one hour, at least two days after the one above",
+    }
+  }
+
+  if later.at - earlier.at > max_days_apart * 24 {
+    fail Refusal {
+      message: "a change must come at most {max_days_apart} days after the one above, "
+        + "so rows may be missing",
+    }
+  }
 }
 
 pub type ClockTable { changes: List<Change> }
   claim @changes.size >= 2
   claim every i in 1..@changes.size { follows(@changes[i - 1], @changes[i]) }
 
-  // No table has lost a year.
+  // No table has lost a year: 8,784 hours are 366 days.
   claim every i in 1..@changes.size { @changes[i].at - @changes[i - 1].at <= 8784 }
 
 // The position of the last of the first `count` changes that has happened by `hour`, or else 0.
@@ -293,14 +307,10 @@ pub fn read(text: Str) -> ClockTable {
   var changes = List<Change>()
   rows.for_each<Row>(text, row => {
     invariant every i in 1..changes.size { follows(changes[i - 1], changes[i]) }
+    invariant every i in 1..changes.size { changes[i].at - changes[i - 1].at <= 8784 }
 
     change = read_change(row)
-    if changes.last() is some(previous) and not can_follow(previous, change) {
-      fail Refusal {
-        message: "a change must move the clock by one hour, at least two days after the one above",
-      }
-    }
-
+    if changes.last() is some(previous) { check_neighbors(previous, change) }
     changes.push(change)
   })
 

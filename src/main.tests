@@ -46,6 +46,13 @@ test "a refusal names its file and line, and prints no hours" with scenarios {
   })
 }
 
+fn lost_rows(line: Int) -> CommandResult {
+  refusal(
+    "clock: line {line}: a change must come at most 366 days after the one above, "
+      + "so rows may be missing"
+  )
+}
+
 test "a clock table that has lost a year is refused" with scenarios {
   with_trades("Q1,Nord,buy,2027-Q4,base,22090000", () => {
     write_file(
@@ -58,12 +65,23 @@ test "a clock table that has lost a year is refused" with scenarios {
         """,
     )
 
-    result = powerhours("net trades")
-    expect result.exit_code == 2
-    expect result == refusal(
-      "clock: line 3: a change must come at most 366 days after the one above, "
-        + "so rows may be missing"
+    expect powerhours("net trades") == lost_rows(3)
+  })
+}
+
+test "every command refuses a lost year, even if nothing lies in it" with scenarios {
+  with_trades("H1,Nord,buy,2027-01-15 10:00,base,7", () => {
+    write_file("schedule", "counterparty,hour,kwh\nNord,2027-01-15 10:00,7")
+    write_file("clock", "{german_changes}\n2029-10-28 01:00,+01:00\n2030-03-31 01:00,+02:00")
+    command = each(
+      "hours trades",
+      "net trades",
+      "position trades",
+      "check trades schedule",
+      "check trades schedule --period 2027-01-15",
     )
+
+    expect powerhours(command) == lost_rows(6)
   })
 }
 
