@@ -1,14 +1,7 @@
 # Notes
 
 ## Open questions about the spec
-- **Whose trade is omitted?** Taken to be one of ours that their schedule leaves out. A trade that only they have booked shows as differences with no explanation.
-- **What is a shifted hour?** Taken to be one of three things, an hour early or late: one trade; a *shifted stretch*, in which each hour from the first difference to the last has its neighbor's quantity; or a *move*, in which all that's due in one or more consecutive hours is taken out and added an hour away.
-- **How near to a clock change must a shift begin or end?** Within one hour either way, if it drops or doubles power there. The whole rule is under "Other rules".
-- **May hours outside `--period` rule out an explanation?** They don't, as a schedule may be for just the period. So if only its first hour is missing, a base trade may be named as late, even though the schedule's rows outside the period show that it isn't.
-- **Can one wrong hour show a shift?** Only that of a single trade. So a flat load of several trades that's late for all of `--period` isn't explained, and nor is a flat long day that has only 24 hours.
-- **Must one mistake explain everything?** Yes, for each counterparty. Two mistakes in one schedule give their runs and no explanation. Swapping `02:00A` and `02:00B` may count as two, and so does ignoring summer time in two years.
-- **Who gets the odd kilowatt-hours?** The trade's earliest hours, one each. A counterparty that rounds another way shows differences of 1 kWh.
-- **Are public holidays peak?** They count as the weekday that they fall on.
+None.
 
 ## Rules that must always hold
 1. A trade's hourly quantities add up exactly to its total, in whole kilowatt-hours.
@@ -26,10 +19,16 @@
 - A mark on an hour that isn't repeated is refused.
 - Dates need all their digits, so `2027-1-5` is refused.
 - A trade is refused if its id was already used, its total is 0, or it has no hours, as with peak load on a Sunday.
+- A trade's earliest hours get its odd kilowatt-hours, one each. A counterparty that rounds another way shows differences of 1 kWh.
+- A public holiday counts as the weekday that it falls on.
 - A schedule that lists an hour twice is refused, even across files. Rows outside `--period` aren't compared, but must still be valid.
 - The trades together, and the schedules together, may not exceed 10^18 kWh, so that no sum overflows.
 - Names must match exactly, apart from plain spaces and tabs around them, so a no-break space makes another name. They can't be blank or hold control characters. Extra columns are ignored.
 - A counterparty that has trades but no schedule is compared with zero, and so is one that has a schedule but no trades.
+- An omitted trade is one of ours that their schedule leaves out. A trade that only they have booked shows as differences with no explanation.
+- A shifted hour is one of three things, an hour early or late: one trade; a *shifted stretch*, in which each hour from the first difference to the last has its neighbor's quantity; or a *move*, in which all that's due in one or more consecutive hours is taken out and added an hour away.
+- One wrong hour shows a shift only of a single trade. So a flat load of several trades that's late for all of `--period` isn't explained, and nor is a flat long day that has only 24 hours.
+- One mistake must explain all of a counterparty's differences. Two mistakes in one schedule give their runs and no explanation. Swapping `02:00A` and `02:00B` may count as two, and so does ignoring summer time in two years.
 - Every explanation that fits is listed, as when two trades are alike.
 - A shifted stretch must have at least two differing hours. Unless its total matches ours, each edge that drops or doubles power must be at most one hour from a clock change, or exactly at an end of `--period`. In Germany, that's where 02:00A, 02:00B or 03:00 begins in autumn, and 01:00, 03:00 or 04:00 in spring.
 - A flat load looks the same when it's shifted, so such an edge may lie outside the differing hours, as far out as our net stays flat.

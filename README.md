@@ -33,6 +33,8 @@ Each line of a table is a run: consecutive hours in which theirs minus ours is t
 | `net TRADES` | The hourly net with each counterparty, in the form of a schedule |
 | `position TRADES` | The hourly net of all trades |
 
+With `--period`, an explanation speaks only of the compared hours. Hours outside it never rule one out, as schedules are often sent a day at a time, and one day's mistake needn't be in the next. So if only the period's first hour is missing, a base trade may be named as late, even though the schedule has it on time outside the period.
+
 Every command needs `--clock`, and `--peak` if a trade is peak or offpeak. The exit code is 0 if all is well, 1 if a schedule differs, and 2 if the input is refused.
 
 ## The files
