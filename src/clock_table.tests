@@ -1,5 +1,5 @@
 import time
-import ./samples { germany }
+import ./samples { german_rows, germany }
 
 fn hours_in(period: Str) -> Int { germany().read_period(period).size() }
 
@@ -100,17 +100,6 @@ test "a table that can't be right is refused" {
   expect read("utc,offset\n2026-10-25 01:00,+01:00\n{second_row}") fails Refusal { message }
     and message.contains(complaint)
 }
-
-const german_rows: List<Text> = [
-  "2026-10-25 01:00,+01:00",
-  "2027-03-28 01:00,+02:00",
-  "2027-10-31 01:00,+01:00",
-  "2028-03-26 01:00,+02:00",
-  "2028-10-29 01:00,+01:00",
-  "2029-03-25 01:00,+02:00",
-  "2029-10-28 01:00,+01:00",
-  "2030-03-31 01:00,+02:00",
-]
 
 test "whichever rows the German table loses, it's accepted only if they were at its ends" {
   kept = german_rows.filter(_ => each(true, false))

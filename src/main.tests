@@ -1,6 +1,6 @@
 // These tests run the real main on a simulated machine, with the real C code.
 import server/scenarios { CommandResult, run_command, write_file }
-import ./samples { german_changes, trades_header, weekday_peak }
+import ./samples { german_changes, german_rows, trades_header, weekday_peak }
 
 fn with_trades(trades: Str, scene: fn()) {
   scenarios.run(main, autostart: false, () => {
@@ -82,6 +82,31 @@ test "every command refuses a lost year, even if nothing lies in it" with scenar
     )
 
     expect powerhours(command) == lost_rows(6)
+  })
+}
+
+fn write_clock(rows: [Text]) { write_file("clock", "utc,offset\n" + rows.join("\n")) }
+
+test "the row after a lost year is named, before any trade is looked at" with scenarios {
+  (first_lost, period, command, line) = each(
+    (1, "2027-10-31 02:00", "check trades schedule", 3),
+    (2, "2027-10-31", "position trades", 4),
+    (3, "2027-01-15 10:00", "hours trades", 5),
+  )
+
+  with_trades("1,Nord,buy,{period},base,500", () => {
+    write_file("schedule", "counterparty,hour,kwh\nNord,2027-10-31 02:00,500")
+    write_clock(german_rows[..first_lost] + german_rows[first_lost + 2..])
+    expect powerhours(command) == lost_rows(line)
+  })
+}
+
+test "a table of several whole years gives the long day its repeated hour" with scenarios {
+  with_trades("Q1,Nord,buy,2027-Q4,base,22090000", () => {
+    write_file("schedule", "counterparty,hour,kwh\nNord,2027-10-31 02:00B,10000")
+    write_clock(german_rows)
+    expect powerhours("check trades schedule --period '2027-10-31 02:00B'")
+      == CommandResult { stdout: "Nord: the schedule agrees\n" }
   })
 }
 
