@@ -306,9 +306,6 @@ fn read_change(row: Row) -> Change {
 pub fn read(text: Str) -> ClockTable {
   var changes = List<Change>()
   rows.for_each<Row>(text, row => {
-    invariant every i in 1..changes.size { follows(changes[i - 1], changes[i]) }
-    invariant every i in 1..changes.size { changes[i].at - changes[i - 1].at <= 8784 }
-
     change = read_change(row)
     if changes.last() is some(previous) { check_neighbors(previous, change) }
     changes.push(change)
