@@ -12,6 +12,9 @@ None.
 6. An explanation is only given if it accounts for every difference exactly.
 7. No answer comes from a clock table in which two neighboring changes are more than 366 days (8,784 hours) apart, by `utc`.
 8. The German clock table is refused if any rows are dropped from its middle, so it never gives a clock-change day 24 hours.
+9. Making the mistakes of any line that `explain` prints, in our trades, gives exactly their schedule in every hour that the line speaks of: all compared hours, or its heading's days.
+10. No explanation with fewer mistakes fits those hours (under a heading, any one of its days), and `explain` never says that none fits when one does.
+11. When `explain` lists days, each differing hour is counted under exactly one heading.
 
 ## Other rules
 - Each change in the clock table must be on the hour, move the clock by exactly one hour, and come at least two days after the one before. A row that breaks one of these rules is refused for that, even if it's also more than 366 days after the one before.
@@ -28,10 +31,16 @@ None.
 - An omitted trade is one of ours that their schedule leaves out. A trade that only they have booked shows as differences with no explanation.
 - A shifted hour is one of three things, an hour early or late: one trade; a *shifted stretch*, in which each hour from the first difference to the last has its neighbor's quantity; or a *move*, in which all that's due in one or more consecutive hours is taken out and added an hour away.
 - One wrong hour shows a shift only of a single trade. So a flat load of several trades that's late for all of `--period` isn't explained, and nor is a flat long day that has only 24 hours.
-- One mistake must explain all of a counterparty's differences. Two mistakes in one schedule give their runs and no explanation. Swapping `02:00A` and `02:00B` may count as two, and so does ignoring summer time in two years.
-- Every explanation that fits is listed, as when two trades are alike.
+- In `check`, one mistake must explain all of a counterparty's differences. Two mistakes in one schedule give their runs and no explanation. Swapping `02:00A` and `02:00B` may count as two, and so does ignoring summer time in two years.
+- `check` lists every explanation that fits, as when two trades are alike. It never names a trade as booked twice or on the wrong side.
 - A shifted stretch must have at least two differing hours. Unless its total matches ours, each edge that drops or doubles power must be at most one hour from a clock change, or exactly at an end of `--period`. In Germany, that's where 02:00A, 02:00B or 03:00 begins in autumn, and 01:00, 03:00 or 04:00 in spring.
 - A flat load looks the same when it's shifted, so such an edge may lie outside the differing hours, as far out as our net stays flat.
 - A move must land within `--period`. If it's also a shifted stretch, as when nothing is due on either side, it's named just as that.
+- `explain` takes `check`'s input, with the same refusals and exit codes, and prints `check`'s first line for each counterparty. One that agrees, or has no schedule, gets nothing more.
+- In `explain`, an explanation is one, two or three mistakes, each about a different trade: left out, twice, on the wrong side, one hour early or one hour late. A shifted stretch or a move is one exactly when `check` names it. It counts as one mistake, and never combines with others.
+- Only the explanations with the fewest mistakes count. Mistakes are ordered by their trade's row and then as listed above, and lines by their first mistake, then their second, then their third. Stretches and moves come last, in `check`'s order. Three lines are printed at most, and then `Others fit too.` if more fit.
+- When none fits, each local day that differs gets the lines that it would get as `--period`, unless `--period` is a day or an hour. Consecutive calendar days with the same lines share a heading, and a day that agrees ends such a group.
+- Each listed day is judged alone. So a move across midnight isn't named under a heading, even one that has both days, and a shifted stretch may drop or double power at midnight, as at any end of `--period`.
+- `explain` takes under ten seconds for a quarter with 2,000 trades for one counterparty, up to 100 of them in any hour, even if they're alike or nothing fits.
 - If the output can't be written, as on a full disk, the exit code is 101. If a pipe is closed, as by `head`, it's 141.
 - Nothing is printed on standard output if any input is refused. Only the first mistake is named.
