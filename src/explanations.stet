@@ -9,32 +9,40 @@ pub table Shift | hours: Int {
 }
 
 // What a schedule may have done with one trade.
-pub type Slip = omitted | shifted(Shift)
+pub type Slip = omitted | doubled | reversed | shifted(Shift)
 
 pub type Explanation =
   | trade(id: Text, Slip)
   | schedule(Span, Shift)  // Each of these hours has its neighbor's quantity in place of its own.
   | moved(Span, Shift)     // What's due in these hours has been taken out, and added an hour away.
 
+// The slips that `check` looks for.
 const slips: [Slip; 3] = [:omitted, :shifted(:early), :shifted(:late)]
 
 // What the trade contributes to an hour of a schedule that has made this slip.
 spec fn scheduled(trade: Trade, slip: Slip, hour: Int) -> Int {
   match slip {
     :omitted => 0
+    :doubled => 2 * trade.delivers(hour)
+    :reversed => -trade.delivers(hour)
     :shifted(shift) => trade.delivers(hour - shift.hours)
   }
 }
 
-spec fn slip_gap(trade: Trade, slip: Slip, hour: Int) -> Int {
+pub spec fn slip_gap(trade: Trade, slip: Slip, hour: Int) -> Int {
   scheduled(trade, slip, hour) - trade.delivers(hour)
 }
 
-fn gap_from(trade: Trade, slip: Slip, hour: Hour) -> Int {
+pub fn gap_from(trade: Trade, slip: Slip, hour: Hour) -> Int {
   claim result == slip_gap(trade, slip, hour)
 
-  moved_here = if slip is :shifted(shift) { trade.kwh_at(hour - shift.hours) } else { 0 }
-  moved_here - trade.kwh_at(hour)
+  booked = trade.kwh_at(hour)
+  match slip {
+    :omitted => -booked
+    :doubled => booked
+    :reversed => -2 * booked
+    :shifted(shift) => trade.kwh_at(hour - shift.hours) - booked
+  }
 }
 
 // Our net would equal their schedule, if we made the same slip.
@@ -308,7 +316,8 @@ fn moved_span(comparison: Comparison, shift: Shift) -> Span? {
   span
 }
 
-// A trade is named with a slip exactly when the schedule differs, and that slip explains it.
+// A trade is named as omitted or shifted exactly when the schedule differs, and that slip explains
+// it. It's never named with another slip.
 pub spec fn names_the_right_trades(
   found: [Explanation],
   trades: [Trade],
@@ -318,6 +327,7 @@ pub spec fn names_the_right_trades(
     every slip: Slip {
       found.has(:trade(id, slip))
         == (comparison.runs.size > 0
+          and slip is :omitted | :shifted(_)
           and any trade in trades { trade.id == id and explains(trade, slip, comparison) })
     }
   }

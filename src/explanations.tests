@@ -203,7 +203,7 @@ type SmallTotal = Int where 1 <= it <= 1000
 data Deal { product: Product, side: trade.Side, total: SmallTotal }
 type Deals = List<Deal> where 1 <= it.size <= 6
 
-test "any slip that changes the schedule is found" (
+test "any omission or shift that changes the schedule is found, and no other slip" (
   deals: Deals,
   choice: u8,
   slip: Slip,
@@ -221,12 +221,19 @@ test "any slip that changes the schedule is found" (
   for index, booked in ours {
     if index == chosen and slip is :omitted { continue }
     step = if index == chosen and slip is :shifted(shift) { shift.hours } else { 0 }
+    factor = match (index == chosen, slip) {
+      (true, :doubled) => 2
+      (true, :reversed) => -1
+      else => 1
+    }
+
     for delivery in booked.deliveries() {
-      theirs.kwh.get_or_insert(delivery.hour + step, 0) += delivery.kwh
+      theirs.kwh.get_or_insert(delivery.hour + step, 0) += factor * delivery.kwh
     }
   }
 
   period = span_of(if is_one_day { "2027-10-31" } else { none })
   comparison = Comparison(profile.net(ours), theirs, period)
-  expect find(ours, comparison, germany()).has(:trade("{chosen}", slip)) == not comparison.agrees()
+  expect find(ours, comparison, germany()).has(:trade("{chosen}", slip))
+    == (not comparison.agrees() and slip is :omitted | :shifted(_))
 }

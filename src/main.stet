@@ -4,7 +4,7 @@ import io
 import system
 import ./book
 import ./clock_table { ClockTable, Span }
-import ./findings
+import ./findings { Finding }
 import ./listings
 import ./peak
 import ./report
@@ -24,6 +24,7 @@ type Command =
   | net(trades: cli.File)  // list the net with each counterparty, by the hour
   | position(trades: cli.File)  // list the net of all trades, by the hour
   | check(trades: cli.File, schedules: Files, Check)  // compare the net with the schedules
+  | explain(trades: cli.File, schedules: Files, Check)  // name the mistakes in the schedules
 
 data Check {
   period: Text?,  // compare only this quarter, month, day or hour
@@ -51,7 +52,14 @@ fn compared_period(options: Check, clock: ClockTable) -> Span {
   }
 }
 
-fn check(trades: [Trade], files: [cli.File], period: Span, clock: ClockTable) -> u8 {
+// Does the work of `check` and `explain`, which differ only in how they describe a finding.
+fn check(
+  trades: [Trade],
+  files: [cli.File],
+  period: Span,
+  clock: ClockTable,
+  describe: fn(Finding) -> Text,
+) -> u8 {
   // The exit code is 0 if every finding agrees, and otherwise 1.
   claim if succeeds {
     any findings.compare_all(compared, _, hours, _) returned all {
@@ -70,20 +78,20 @@ fn check(trades: [Trade], files: [cli.File], period: Span, clock: ClockTable) ->
   var received = Schedules.new()
   for file in files { read_file(file, text => received.read(text, clock)) }
   found = findings.compare_all(trades, received.by_counterparty, period, clock)
-  io.with_stdout(add => for finding in found { add(report.describe(finding, clock)) })
+  io.with_stdout(add => for finding in found { add(describe(finding)) })
   if found.all(finding => finding.comparison.agrees()) { 0 } else { differs }
 }
 
 // All input is read before anything is printed, so a refusal never leaves half an answer.
 fn run(options: Options) -> u8 {
-  claim if succeeds and options.command is :check(_, files, _) {
-    any check(_, checked, _, _) returned code { checked == files and result == code }
+  claim if succeeds and options.command is :check(_, files, _) | :explain(_, files, _) {
+    any check(_, checked, _, _, _) returned code { checked == files and result == code }
   }
 
   clock = read_file(options.clock, text => clock_table.read(text))
   peak_hours = options.peak.map(file => read_file(file, text => peak.read(text)))
   trades_file = match options.command {
-    :hours(file) | :net(file) | :position(file) | :check(file, _, _) => file
+    :hours(file) | :net(file) | :position(file) | :check(file, _, _) | :explain(file, _, _) => file
   }
 
   trades = read_file(trades_file, text => book.read(text, clock, peak_hours))
@@ -91,7 +99,17 @@ fn run(options: Options) -> u8 {
     :hours(_) => io.with_stdout(add => listings.write_hours(trades, clock, add))
     :net(_) => io.with_stdout(add => listings.write_net(trades, clock, add))
     :position(_) => io.with_stdout(add => listings.write_position(trades, clock, add))
-    :check(_, files, limits) => return check(trades, files, compared_period(limits, clock), clock)
+    :check(_, files, limits) => {
+      period = compared_period(limits, clock)
+      return check(trades, files, period, clock, finding => report.describe(finding, clock))
+    }
+    :explain(_, files, limits) => {
+      period = compared_period(limits, clock)
+      by_counterparty = trades.group_by(trade => trade.counterparty)
+      return check(trades, files, period, clock, finding => {
+        report.explain(finding, by_counterparty.get(finding.counterparty) else [], clock)
+      })
+    }
   }
 
   0

@@ -79,6 +79,7 @@ test "every command refuses a lost year, even if nothing lies in it" with scenar
       "position trades",
       "check trades schedule",
       "check trades schedule --period 2027-01-15",
+      "explain trades schedule",
     )
 
     expect powerhours(command) == lost_rows(6)
@@ -281,6 +282,100 @@ test "the largest trade can be compared with the largest opposite schedule" with
   })
 }
 
+fn explain_against(schedule: Str, options: Str = "") -> CommandResult {
+  write_file("schedule", "counterparty,hour,kwh\n{schedule}")
+  powerhours("explain trades schedule {options}")
+}
+
+fn differences(report: Str) -> CommandResult {
+  CommandResult { exit_code: 1, stdout: "{report}\n" }
+}
+
+test "explain says no more of a schedule that agrees or is missing" with scenarios {
+  with_trades(hourly_trades, () => {
+    nord = "Nord,2027-10-31 02:00A,7\nNord,2027-10-31 02:00B,45"
+    expect explain_against(nord, "--period '2027-10-31 02:00A'")
+      == differences("Nord: the schedule agrees\nSüd: no schedule, but power is due in 1 hour")
+    expect explain_against(nord, "--period 2027-11") == CommandResult {
+      stdout: "Nord: the schedule agrees\nSüd: no schedule, and nothing is due\n",
+    }
+  })
+}
+
+test "explain refuses a repeated hour with no mark" with scenarios {
+  with_trades("H1,Nordkraft,buy,2027-10-31 02:00A,base,4000", () => {
+    expect explain_against("Nordkraft,2027-10-31 02:00,4000") == refusal(
+      "schedule: line 2: 2027-10-31 02:00 comes twice, as the clocks go back: "
+        + "add A for the first or B for the second"
+    )
+  })
+}
+
+test "explain prints three lines at most, in the order of the trades' rows" with scenarios {
+  three = """
+    Z9,Nordkraft,sell,2027-10-05 09:00,base,1000
+    B1,Nordkraft,buy,2027-10-05 09:00,base,500
+    A1,Nordkraft,buy,2027-10-05 09:00,base,1000
+    """
+  lines = """
+    Nordkraft: the schedule differs in 1 hour
+      Explained by 1 mistake: they have trade Z9 twice.
+      Or by 1 mistake: they have trade B1 on the wrong side.
+      Or by 1 mistake: they have left out trade A1.
+    """
+  (trades, kwh, expected) = each(
+    (three, -500, lines),
+    ("{three}\nA2,Nordkraft,buy,2027-10-05 09:00,base,1000", 500, "{lines}\n  Others fit too."),
+  )
+
+  with_trades(trades, () => {
+    expect explain_against("Nordkraft,2027-10-05 09:00,{kwh}") == differences(expected)
+  })
+}
+
+// A schedule's rows for the whole hours from `first` up to `end`, on a day.
+fn flat_rows(day: Str, first: Int, end: Int, kwh: Int) -> Text {
+  List.filled_by(end - first, i => "Nordkraft,{day} {(first + i).zero_pad(2)}:00,{kwh}").join("\n")
+}
+
+test "explain counts a stretch or a move as one mistake, and names it last" with scenarios {
+  trades = """
+    Q1,Nordkraft,buy,2027-Q4,base,22090000
+    H1,Nordkraft,sell,2027-10-31 02:00B,base,1500
+    S1,Stadtwerke,sell,2027-10-31 10:00,base,300
+    S2,Stadtwerke,sell,2027-10-31 10:00,base,450
+    S3,Stadtwerke,sell,2027-10-31 11:00,base,2000
+    """
+  schedule = """
+    {flat_rows("2027-10-31", 0, 2, 10000)}
+    Nordkraft,2027-10-31 02:00A,8500
+    Nordkraft,2027-10-31 02:00B,10000
+    {flat_rows("2027-10-31", 3, 24, 10000)}
+    Stadtwerke,2027-10-31 11:00,-2750
+    """
+  with_trades(trades, () => {
+    expect explain_against(schedule, "--period 2027-10-31") == differences("""
+      Nordkraft: the schedule differs in 2 hours
+        Explained by 1 mistake: they have trade H1 one hour early.
+        Or by 1 mistake: from 2027-10-31 02:00A to 2027-10-31 02:00B they have everything one hour early.
+      Stadtwerke: the schedule differs in 2 hours
+        Explained by 1 mistake: they have moved all of 2027-10-31 10:00 one hour late.
+      """)
+  })
+}
+
+test "explain never names a trade that only they have booked" with scenarios {
+  with_trades("H1,Nordkraft,buy,2027-10-05 09:00,base,4000", () => {
+    schedule = "{flat_rows("2027-10-05", 9, 11, 4000)}\nStadtwerke,2027-10-05 09:00,-100"
+    expect explain_against(schedule, "--period 2027-10-05") == differences("""
+      Nordkraft: the schedule differs in 1 hour
+        No explanation fits all of these hours.
+      Stadtwerke: the schedule differs in 1 hour
+        No explanation fits all of these hours.
+      """)
+  })
+}
+
 table InputFile | text: Str {
   clock         | german_changes
   peak          | weekday_peak
@@ -299,8 +394,11 @@ test "damaged input gets a report or a refusal" (damaged: InputFile, position: u
     write_file(damaged.name, bytes)
 
     result = powerhours("check trades schedule")
+    explained = powerhours("explain trades schedule")
+    expect explained.exit_code == result.exit_code and explained.stderr == result.stderr
     if result.exit_code == 2 {
       expect result.stdout == "" and result.stderr.starts_with("powerhours: ")
+      expect explained.stdout == ""
     } else {
       expect result.exit_code == 1 and result.stderr == ""
     }

@@ -1,10 +1,12 @@
 // Words a finding for the trader.
 import unicode
 import ./clock_table { ClockTable, Span }
+import ./diagnoses { Cause, Verdict }
 import ./explanations { Explanation }
 import ./findings { Finding }
 import ./profile { Profile }
 import ./runs { Comparison }
+import ./trade { Trade }
 
 fn total(profile: Profile, span: Span) -> Int {
   var kwh = 0
@@ -42,34 +44,72 @@ fn headline(finding: Finding) -> Text {
   }
 }
 
-fn cause(explanation: Explanation, clock: ClockTable) -> Text {
+fn wording(explanation: Explanation, clock: ClockTable) -> Text {
   match explanation {
-    :trade(id, :omitted) => "an omitted trade: they have left out trade {id}"
-    :trade(id, :shifted(shift)) => "a shifted hour: they have trade {id} one hour {shift.name}"
+    :trade(id, :omitted) => "they have left out trade {id}"
+    :trade(id, :doubled) => "they have trade {id} twice"
+    :trade(id, :reversed) => "they have trade {id} on the wrong side"
+    :trade(id, :shifted(shift)) => "they have trade {id} one hour {shift.name}"
     :schedule(span, shift) => {
       first = clock.local(span.start).text()
       last = clock.local(span.end - 1).text()
-      "a shifted hour: from {first} to {last} they have everything one hour {shift.name}"
+      "from {first} to {last} they have everything one hour {shift.name}"
     }
     :moved(span, shift) => {
       first = clock.local(span.start).text()
       hours = if span.size() == 1 { first } else { "{first} to {clock.local(span.end - 1).text()}" }
-      "a shifted hour: they have moved all of {hours} one hour {shift.name}"
+      "they have moved all of {hours} one hour {shift.name}"
     }
   }
 }
 
+fn explanation_line(index: Int, kind: Str, words: Str) -> Text {
+  "{if index == 0 { "Explained" } else { "Or" }} by {kind}: {words}."
+}
+
+// The report of `check`.
 pub fn describe(finding: Finding, clock: ClockTable) -> Text {
   var text = "{finding.counterparty}: {headline(finding)}\n"
   if finding.comparison.agrees() { return text }
   for line in run_table(finding.comparison, clock).lines() { text.add("  {line}\n") }
   for index, explanation in finding.explanations {
-    text.add("  {if index == 0 { "Explained" } else { "Or" }} by {cause(explanation, clock)}.\n")
+    kind = if explanation is :trade(_, :omitted) { "an omitted trade" } else { "a shifted hour" }
+    text.add("  {explanation_line(index, kind, wording(explanation, clock))}\n")
   }
 
   if finding.explanations.is_empty() {
     text.add("  No shifted hour or single omitted trade explains this.\n")
   }
 
+  text
+}
+
+fn mistake_wordings(cause: Cause, trades: [Trade], clock: ClockTable) -> List<Text> {
+  match cause {
+    :mistakes(made) => made.map(each => wording(:trade(trades[each.row].id, each.slip), clock))
+    :stretch(explanation) => [wording(explanation, clock)]
+  }
+}
+
+fn verdict_lines(verdict: Verdict, trades: [Trade], clock: ClockTable) -> List<Text> {
+  if verdict.causes.is_empty() { return ["No explanation fits all of these hours."] }
+
+  var lines = List<Text>()
+  for index, cause in verdict.causes {
+    wordings = mistake_wordings(cause, trades, clock)
+    lines.push(explanation_line(index, wordings.size.with_noun("mistake"), wordings.join("; ")))
+  }
+
+  if verdict.has_others { lines.push("Others fit too.") }
+  lines
+}
+
+// The report of `explain`. `trades` are ours with the finding's counterparty.
+pub fn explain(finding: Finding, trades: [Trade], clock: ClockTable) -> Text {
+  var text = "{finding.counterparty}: {headline(finding)}\n"
+  if finding.comparison.agrees() or not finding.has_schedule { return text }
+
+  verdict = diagnoses.judge(trades, finding.comparison, clock)
+  for line in verdict_lines(verdict, trades, clock) { text.add("  {line}\n") }
   text
 }
