@@ -364,6 +364,79 @@ test "explain counts a stretch or a move as one mistake, and names it last" with
   })
 }
 
+test "explain names two omitted trades, weeks apart" with scenarios {
+  trades = """
+    H1,Nordkraft,buy,2027-10-05 09:00,base,4000
+    H2,Nordkraft,sell,2027-10-20 12:00,base,700
+    H3,Nordkraft,sell,2027-11-30 17:00,base,2500
+    A1,Alpenstrom,buy,2027-10-05 09:00,base,300
+    S1,Stadtwerke,sell,2027-10-31,base,2500
+    """
+  with_trades(trades, () => {
+    schedule = "Nordkraft,2027-10-20 12:00,-700\nAlpenstrom,2027-10-05 09:00,300"
+    expect explain_against(schedule) == differences("""
+      Alpenstrom: the schedule agrees
+      Nordkraft: the schedule differs in 2 hours
+        Explained by 2 mistakes: they have left out trade H1; they have left out trade H3.
+      Stadtwerke: no schedule, but power is due in 25 hours
+      """)
+  })
+}
+
+test "explain names three mistakes that overlap, and cancel in one hour" with scenarios {
+  trades = """
+    Q1,Nordkraft,buy,2027-Q4,base,22090000
+    H2,Nordkraft,sell,2027-10-31 02:00B,base,250
+    D1,Nordkraft,sell,2027-10-31,base,12500
+    H1,Nordkraft,buy,2027-10-31 14:00,base,1300
+    """
+  schedule = """
+    {flat_rows("2027-10-31", 0, 2, 9000)}
+    Nordkraft,2027-10-31 02:00A,9000
+    Nordkraft,2027-10-31 02:00B,9250
+    {flat_rows("2027-10-31", 3, 15, 9000)}
+    Nordkraft,2027-10-31 15:00,10300
+    {flat_rows("2027-10-31", 16, 24, 9000)}
+    """
+  with_trades(trades, () => {
+    expect explain_against(schedule, "--period 2027-10-31") == differences("""
+      Nordkraft: the schedule differs in 24 hours
+        Explained by 3 mistakes: they have trade H2 on the wrong side; they have trade D1 twice; they have trade H1 one hour late.
+      """)
+  })
+}
+
+test "explain orders lines by their first mistake, and then their second" with scenarios {
+  trades = """
+    S1,Stadtwerke,buy,2027-10-05 09:00,base,1000
+    S2,Stadtwerke,buy,2027-10-05 11:00,base,70
+    S3,Stadtwerke,buy,2027-10-05 09:00,base,1000
+    S4,Stadtwerke,buy,2027-10-05 11:00,base,5000
+    """
+  with_trades(trades, () => {
+    schedule = "Stadtwerke,2027-10-05 09:00,1000\nStadtwerke,2027-10-05 11:00,5000"
+    expect explain_against(schedule) == differences("""
+      Stadtwerke: the schedule differs in 2 hours
+        Explained by 2 mistakes: they have left out trade S1; they have left out trade S2.
+        Or by 2 mistakes: they have left out trade S2; they have left out trade S3.
+      """)
+  })
+}
+
+test "explain finds mistakes in the largest trades" with scenarios {
+  trades = """
+    1,Nord,buy,2027-06-01 00:00,base,500000000000000001
+    2,Nord,buy,2027-06-01 00:00,base,499999999999999992
+    3,Nord,buy,2027-06-01 00:00,base,7
+    """
+  with_trades(trades, () => {
+    expect explain_against("Nord,2027-06-01 00:00,-1000000000000000000") == differences("""
+      Nord: the schedule differs in 1 hour
+        Explained by 3 mistakes: they have trade 1 on the wrong side; they have trade 2 on the wrong side; they have trade 3 on the wrong side.
+      """)
+  })
+}
+
 test "explain never names a trade that only they have booked" with scenarios {
   with_trades("H1,Nordkraft,buy,2027-10-05 09:00,base,4000", () => {
     schedule = "{flat_rows("2027-10-05", 9, 11, 4000)}\nStadtwerke,2027-10-05 09:00,-100"
