@@ -218,6 +218,11 @@ fn ClockTable.days(self, first: Day, end: Day) -> Span {
   Span { start, end: @first_hour_from(calendar.midnight(end)) }
 }
 
+// Returns the hours of a day on which something is traded or scheduled, or between two such days.
+pub fn ClockTable.hours_of(self, day: Day) -> Span {
+  @days(day, day + 1) catch _ { panic("the table covers every hour that has been read") }
+}
+
 pub spec fn ClockTable.is_hour_of(self, period: Period, hour: Int) -> Bool {
   match period {
     :days(first, end) => 24 * first <= @shows(hour) < 24 * end

@@ -449,6 +449,92 @@ test "explain never names a trade that only they have booked" with scenarios {
   })
 }
 
+test "explain goes on day by day, and groups days with the same lines" with scenarios {
+  trades = """
+    M1,Nordkraft,buy,2027-10,base,7450000
+    H1,Nordkraft,sell,2027-10-15 09:00,base,700
+    H2,Nordkraft,sell,2027-11-01 00:00,base,900
+    """
+  schedule = """
+    Nordkraft,2027-10-15 09:00,700
+    Nordkraft,2027-10-20 12:00,333
+    Nordkraft,2027-10-21 12:00,333
+    {flat_rows("2027-10-25", 0, 24, 10000)}
+    """
+  with_trades(trades, () => {
+    expect explain_against(schedule, "--period 2027-10") == differences("""
+      Nordkraft: the schedule differs in 721 hours
+        No explanation fits all of these hours.
+        2027-10-01 to 2027-10-14: differs in 336 hours
+          Explained by 1 mistake: they have left out trade M1.
+        2027-10-15: differs in 24 hours
+          Explained by 2 mistakes: they have left out trade M1; they have trade H1 on the wrong side.
+        2027-10-16 to 2027-10-19: differs in 96 hours
+          Explained by 1 mistake: they have left out trade M1.
+        2027-10-20 to 2027-10-21: differs in 48 hours
+          No explanation fits all of these hours.
+        2027-10-22 to 2027-10-24: differs in 72 hours
+          Explained by 1 mistake: they have left out trade M1.
+        2027-10-26 to 2027-10-31: differs in 145 hours
+          Explained by 1 mistake: they have left out trade M1.
+      """)
+  })
+}
+
+test "four mistakes are too many, and each day is judged by its own hours" with scenarios {
+  trades = """
+    D1,Nordkraft,buy,2027-03-28,base,2300
+    H1,Nordkraft,sell,2027-03-29 23:00,base,700
+    P1,Nordkraft,buy,2027-04-01,peak,60000
+    H2,Nordkraft,buy,2027-04-03 06:00,base,45
+    """
+  with_trades(trades, () => {
+    schedule = "Nordkraft,2027-03-30 00:00,-700\nNordkraft,2027-04-03 06:00,90"
+    expect explain_against(schedule) == differences("""
+      Nordkraft: the schedule differs in 38 hours
+        No explanation fits all of these hours.
+        2027-03-28: differs in 23 hours
+          Explained by 1 mistake: they have left out trade D1.
+        2027-03-29: differs in 1 hour
+          Explained by 1 mistake: they have left out trade H1.
+          Or by 1 mistake: they have trade H1 one hour late.
+        2027-03-30: differs in 1 hour
+          Explained by 1 mistake: they have trade H1 one hour late.
+        2027-04-01: differs in 12 hours
+          Explained by 1 mistake: they have left out trade P1.
+        2027-04-03: differs in 1 hour
+          Explained by 1 mistake: they have trade H2 twice.
+      """)
+  })
+}
+
+test "days aren't listed for an hour or a day, even the long one" with scenarios {
+  (period, days) = each(
+    ("'2027-10-31 02:00B'", ""),
+    ("2027-10-31", ""),
+    ("2027-10", "\n  2027-10-31: differs in 1 hour\n    No explanation fits all of these hours."),
+  )
+
+  with_trades("", () => {
+    expect explain_against("Nord,2027-10-31 02:00B,1", "--period {period}") == differences(
+      "Nord: the schedule differs in 1 hour\n  No explanation fits all of these hours.{days}"
+    )
+  })
+}
+
+test "the first and the last day that the clock table covers can be listed" with scenarios {
+  with_trades("", () => {
+    expect explain_against("Nord,2026-10-26 00:00,1\nNord,2028-03-25 23:00,1") == differences("""
+      Nord: the schedule differs in 2 hours
+        No explanation fits all of these hours.
+        2026-10-26: differs in 1 hour
+          No explanation fits all of these hours.
+        2028-03-25: differs in 1 hour
+          No explanation fits all of these hours.
+      """)
+  })
+}
+
 table InputFile | text: Str {
   clock         | german_changes
   peak          | weekday_peak

@@ -1,7 +1,8 @@
 // Words a finding for the trader.
 import unicode
+import ./calendar
 import ./clock_table { ClockTable, Span }
-import ./diagnoses { Cause, Verdict }
+import ./diagnoses { Cause, DayGroup, Verdict }
 import ./explanations { Explanation }
 import ./findings { Finding }
 import ./profile { Profile }
@@ -33,9 +34,12 @@ fn run_table(comparison: Comparison, clock: ClockTable) -> Text {
   unicode.format_table(lines, [:left, :left, :right, :right, :right, :right])
 }
 
+fn hour_count(count: Int) -> Text {
+  if count == 1 { "1 hour" } else { "{count} hours" }
+}
+
 fn headline(finding: Finding) -> Text {
-  count = finding.comparison.runs.sum(run => run.span.size())
-  hours = if count == 1 { "1 hour" } else { "{count} hours" }
+  hours = hour_count(finding.comparison.differing_hours())
   match (finding.has_schedule, finding.comparison.agrees()) {
     (true, true) => "the schedule agrees"
     (true, false) => "the schedule differs in {hours}"
@@ -104,12 +108,23 @@ fn verdict_lines(verdict: Verdict, trades: [Trade], clock: ClockTable) -> List<T
   lines
 }
 
+fn heading(group: DayGroup) -> Text {
+  first = "{calendar.date(group.first)}"
+  days = if group.first == group.last { first } else { "{first} to {calendar.date(group.last)}" }
+  "{days}: differs in {hour_count(group.differing_hours)}"
+}
+
 // The report of `explain`. `trades` are ours with the finding's counterparty.
 pub fn explain(finding: Finding, trades: [Trade], clock: ClockTable) -> Text {
   var text = "{finding.counterparty}: {headline(finding)}\n"
   if finding.comparison.agrees() or not finding.has_schedule { return text }
 
-  verdict = diagnoses.judge(trades, finding.comparison, clock)
-  for line in verdict_lines(verdict, trades, clock) { text.add("  {line}\n") }
+  diagnosis = diagnoses.diagnose(trades, finding.comparison, clock)
+  for line in verdict_lines(diagnosis.verdict, trades, clock) { text.add("  {line}\n") }
+  for group in diagnosis.days {
+    text.add("  {heading(group)}\n")
+    for line in verdict_lines(group.verdict, trades, clock) { text.add("    {line}\n") }
+  }
+
   text
 }

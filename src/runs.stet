@@ -33,8 +33,13 @@ fn listed_hours(ours: Profile, theirs: Profile) -> List<Hour> {
   hours
 }
 
-// Hours outside `period` aren't compared.
-fn between(ours: Profile, theirs: Profile, period: Span) -> List<Run> {
+// Hours outside `period` aren't compared, and only those in `hours` are looked at.
+fn between(ours: Profile, theirs: Profile, period: Span, hours: [Hour]) -> List<Run> {
+  proved require every i in 1..hours.size { hours[i - 1] < hours[i] }
+  proved require every hour in period.start..period.end {
+    if gap_at(ours, theirs, hour) != 0 { hours.has(hour) }
+  }
+
   claim every run in result { is_true(run, ours, theirs, period) }
   claim every i in 1..result.size { is_before(result[i - 1], result[i]) }
   claim every hour in period.start..period.end {
@@ -44,7 +49,6 @@ fn between(ours: Profile, theirs: Profile, period: Span) -> List<Run> {
   }
 
   var runs = List<Run>()
-  hours = listed_hours(ours, theirs)
   for done, hour in hours {
     invariant every run in runs { is_true(run, ours, theirs, period) }
     invariant runs.size == 0 or (done > 0 and runs[runs.size - 1].span.end <= hours[done - 1] + 1)
@@ -68,8 +72,8 @@ fn between(ours: Profile, theirs: Profile, period: Span) -> List<Run> {
 
 // Two profiles, with the runs in which they differ.
 pub type Comparison {
-  pub readonly ours: Profile,
-  pub readonly theirs: Profile,
+  pub readonly ours: Frozen<Profile>,
+  pub readonly theirs: Frozen<Profile>,
   pub readonly period: Span,
   pub readonly runs: List<Run>,
 }
@@ -91,9 +95,17 @@ pub proof fn each_difference_is_in_one_run(comparison: Comparison, hour: Hour) {
 pub spec fn Comparison.gap_at(self, hour: Hour) -> Int { gap_at(@ours, @theirs, hour) }
 
 pub fn Comparison.new(take ours: Profile, take theirs: Profile, period: Span) -> Comparison {
-  runs = between(ours, theirs, period)
-  Comparison { ours, theirs, period, runs }
+  runs = between(ours, theirs, period, listed_hours(ours, theirs))
+  Comparison { ours: Frozen.of(ours), theirs: Frozen.of(theirs), period, runs }
 }
+
+// Compares the same profiles over a short period, without going through all of their hours.
+pub fn Comparison.during(self, period: Span) -> Comparison {
+  hours = List.filled_by(period.size(), i => period.start + i)
+  Comparison { ours: @ours, theirs: @theirs, period, runs: between(@ours, @theirs, period, hours) }
+}
+
+pub fn Comparison.differing_hours(self) -> Int { @runs.sum(run => run.span.size()) }
 
 pub fn Comparison.agrees(self) -> Bool {
   claim result == every hour in @period.start..@period.end { @theirs.at(hour) == @ours.at(hour) }

@@ -9,7 +9,7 @@ fn profile_of(quantities: [Int?]) -> Profile {
 }
 
 fn described(ours: [Int?], theirs: [Int?], period: Span = clock_table.all_time) -> Text {
-  found = between(profile_of(ours), profile_of(theirs), period)
+  found = Comparison(profile_of(ours), profile_of(theirs), period).runs
   found.map(run => "{run.span.start}..{run.span.end}: {run.gap}").join(", ")
 }
 
@@ -29,4 +29,13 @@ test "an hour that only one side lists is compared with zero" {
 
 test "a run is cut off at the ends of the period" {
   expect described([5, 5, 5, 5], [4, 4, 4, 4], Span { start: 1, end: 3 }) == "1..3: -1"
+}
+
+test "a comparison that's narrowed to a period has that period's runs" {
+  ours = profile_of([5, 5, none, 5, 5, none])
+  theirs = profile_of([4, 4, none, 5, 4, 3])
+  start = each(-1..7)
+  period = Span { start, end: start + each(1..5) }
+  expect Comparison(ours, theirs, clock_table.all_time).during(period).runs
+    == Comparison(ours, theirs, period).runs
 }
