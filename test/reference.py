@@ -6,9 +6,11 @@ Pass a number of trades to try another size.
 """
 import calendar
 import collections
+import datetime
 import itertools
 import os
 import random
+import re
 import subprocess
 import sys
 import time
@@ -202,11 +204,24 @@ def stretch_causes(ours, theirs, compared, differing):
             yield from move_causes(ours, theirs, compared, differing, step, word)
 
 
-def report(name, trades, ours, schedule, compared):
-    theirs = collections.Counter(schedule)
-    differing = sorted(
+def differing_hours(ours, theirs, compared):
+    return sorted(
         hour for hour in {*ours, *theirs} if hour in compared and ours[hour] != theirs[hour]
     )
+
+
+def count(number, noun):
+    return f"{number} {noun}{'' if number == 1 else 's'}"
+
+
+def hour_range(period):
+    hours = hours_of(period) if period else list(local)
+    return range(hours[0], hours[-1] + 1)
+
+
+def report(name, trades, ours, schedule, compared):
+    theirs = collections.Counter(schedule)
+    differing = differing_hours(ours, theirs, compared)
     if not differing:
         verdict = "the schedule agrees" if schedule else "no schedule, and nothing is due"
         return [f"{name}: {verdict}"]
@@ -217,7 +232,7 @@ def report(name, trades, ours, schedule, compared):
         *stretch_causes(ours, theirs, compared, differing),
     ]
     return [
-        f"{name}: {verdict} in {len(differing)} hour{'s' if len(differing) > 1 else ''}",
+        f"{name}: {verdict} in {count(len(differing), 'hour')}",
         *run_table(ours, theirs, differing),
         *(f"{'Or' if index else 'Explained'} by {cause}." for index, cause in enumerate(causes)),
         *([] if causes else ["No shifted hour or single omitted trade explains this."]),
@@ -231,8 +246,7 @@ def expect_check(trades, nets, schedules, period=None):
     write("some.csv", "counterparty,hour,kwh", rows[::2])
     write("more.csv", "counterparty,hour,kwh", rows[1::2])
 
-    hours = hours_of(period) if period else list(local)
-    compared = range(hours[0], hours[-1] + 1)
+    compared = hour_range(period)
     reports = {}
     for name in sorted({*nets, *schedules}):
         own_trades = [trade for trade in trades if trade.name == name]
@@ -245,6 +259,98 @@ def expect_check(trades, nets, schedules, period=None):
         [line for lines in reports.values() for line in lines],
     )
     return reports
+
+
+# Each mistake has its words, how many times they have the trade, and how many hours late.
+MISTAKES = [
+    ("they have left out trade {}", 0, 0),
+    ("they have trade {} twice", 2, 0),
+    ("they have trade {} on the wrong side", -1, 0),
+    ("they have trade {} one hour early", 1, -1),
+    ("they have trade {} one hour late", 1, 1),
+]
+NOTHING_FITS = "No explanation fits all of these hours."
+
+
+def change_from(trade, times, step):
+    change = collections.Counter()
+    for hour, kwh in deliveries(trade).items():
+        change[hour] -= kwh
+        change[hour + step] += times * kwh
+    return change
+
+
+def explanation_lines(trades, ours, theirs, compared):
+    """Tries every one, two and three mistakes, in every hour that anything could change."""
+    differing = differing_hours(ours, theirs, compared)
+    mistakes = [
+        (trade.id, words.format(trade.id), change_from(trade, times, step))
+        for trade in trades for words, times, step in MISTAKES
+    ]
+    touched = {hour for _, _, change in mistakes for hour in change if hour in compared}
+    hours = differing + sorted(touched - set(differing))
+
+    for size in [1, 2, 3]:
+        found = [
+            "; ".join(words for _, words, _ in made)
+            for made in itertools.combinations(mistakes, size)
+            if len({id for id, _, _ in made}) == size and all(
+                ours[hour] + sum(change[hour] for _, _, change in made) == theirs[hour]
+                for hour in hours
+            )
+        ]
+        if size == 1:
+            causes = stretch_causes(ours, theirs, compared, differing)
+            found += [cause.removeprefix("a shifted hour: ") for cause in causes]
+        if found:
+            return [
+                f"{'Or' if index else 'Explained'} by {count(size, 'mistake')}: {words}."
+                for index, words in enumerate(found[:3])
+            ] + (["Others fit too."] if len(found) > 3 else [])
+    return [NOTHING_FITS]
+
+
+def day_lines(trades, ours, theirs, compared):
+    hours_by_day = collections.Counter(
+        label[hour][:10] for hour in differing_hours(ours, theirs, compared)
+    )
+
+    # As with runs, a day less its position stays the same while the days are consecutive.
+    key = {
+        day: (
+            datetime.date.fromisoformat(day).toordinal() - at,
+            explanation_lines(trades, ours, theirs, hour_range(day)),
+        )
+        for at, day in enumerate(hours_by_day)
+    }
+    for (_, lines), group in itertools.groupby(hours_by_day, key.get):
+        days = list(group)
+        dates = days[0] + (f" to {days[-1]}" if len(days) > 1 else "")
+        yield f"{dates}: differs in {count(sum(hours_by_day[day] for day in days), 'hour')}"
+        yield from (f"  {line}" for line in lines)
+
+
+def expect_explain(trades, nets, schedules, period=None):
+    """Compares the output exactly, and returns it."""
+    compared, lines = hour_range(period), []
+    reports = expect_check(trades, nets, schedules, period)
+    for name, (first_line, *table) in reports.items():
+        lines.append(first_line)
+        if table and name in schedules:
+            own_trades = [trade for trade in trades if trade.name == name]
+            ours = nets.get(name, collections.Counter())
+            case = own_trades, ours, collections.Counter(schedules[name]), compared
+            rest = explanation_lines(*case)
+            if rest == [NOTHING_FITS] and len(period or "") < len("2027-10-31"):
+                rest += day_lines(*case)
+            lines += [f"  {line}" for line in rest]
+
+    options = ["--period", period] if period else []
+    code, actual = run("explain", "trades.csv", "some.csv", "more.csv", *options)
+    for number, (got, wanted) in enumerate(itertools.zip_longest(actual, lines)):
+        assert got == wanted, (period, lines[:number][-8:], got, wanted)
+    assert code == (1 if any(len(report) > 1 for report in reports.values()) else 0), code
+    return "\n".join(lines)
 
 
 def test_large_book():
@@ -341,6 +447,57 @@ def test_small_books(day):
     expect_check(trades, nets, nets)
 
 
+def test_several_mistakes(day):
+    """Each counterparty has a few small trades around the day, and makes up to five mistakes."""
+    hours = hours_of(day)
+    days = [label[hours[0] - 1][:10], day, label[hours[-1] + 1][:10]]
+    trades, hours_by_name = [], {}
+    for number in range(300):
+        name = f"C{number}"
+        midnight = random.choice([hours[0], hours[-1] + 1])
+        hours_by_name[name] = range(midnight - 2, midnight + 4)
+        periods = [label[hour] for hour in hours_by_name[name]] * 2 + days
+        if number % 30 == 4:
+            periods = [day[:7], day[:7], day, label[midnight]]
+        for period in random.choices(periods, k=number % 8):
+            load = random.choice([
+                load for load in ["base", "base", "peak", "offpeak"]
+                if any((period, load) in kind for kind in products)
+            ])
+            size = len(hours_of(period, load))
+            total = random.choice([size, 2 * size, random.randint(1, 9 * size)])
+            sign = random.choice([1, -1])
+            trades.append(Trade(f"T{len(trades)}", name, sign, period, load, total))
+    random.shuffle(trades)
+    nets = write_trades(trades)
+
+    schedules = {}
+    for name, near in hours_by_name.items():
+        own_trades = [trade for trade in trades if trade.name == name]
+        schedule = collections.Counter(nets.get(name))
+        for trade in random.sample(own_trades, min(len(own_trades), random.randint(0, 4))):
+            schedule.update(change_from(trade, *random.choice(MISTAKES)[1:]))
+        if random.random() < 0.3:
+            make_mistake(schedule, own_trades, near)
+        if schedule and random.random() < 0.95:
+            schedules[name] = schedule
+
+    printed = "".join(
+        expect_explain(trades, nets, schedules, period)
+        for period in [None, day[:7], day, label[hours[0]]]
+    )
+    for outcome in [
+        "agrees", "power is due", "left out", "twice", "wrong side", "one hour early",
+        "one hour late", "everything one hour", "moved all of", "Or by 1 mistake",
+        "Or by 2 mistakes", "Or by 3 mistakes", "Others fit too", r" to [-\d]+: differs",
+        "    Explained by 3 mistakes", f"    {NOTHING_FITS}",
+    ]:
+        assert re.search(outcome, printed), (day, outcome)
+    expect_explain(trades, nets, nets)
+
+
 test_large_book()
 for day in ["2027-03-28", "2027-06-01", "2027-10-31"]:
     test_small_books(day)
+for day in ["2027-03-28", "2027-06-01", "2027-10-31"]:
+    test_several_mistakes(day)
