@@ -1,0 +1,100 @@
+#!/usr/bin/env python3
+"""Times `explain` in the built program, $PROGRAM, at its limit.
+
+That's a quarter with 2,000 trades for one counterparty, up to 100 of them in any hour.
+"""
+import datetime
+import os
+import random
+import resource
+import subprocess
+
+random.seed(1)
+with open("clock.csv", "w") as file:
+    file.write("utc,offset\n2027-03-28 01:00,+02:00\n2027-10-31 01:00,+01:00\n")
+with open("peak.csv", "w") as file:
+    file.write("days,from,to\nMon-Fri,08:00,20:00\n")
+
+days = [str(datetime.date(2027, 7, 1) + datetime.timedelta(number)) for number in range(92)]
+hours = [f"{day} {hour:02}:00" for day in days for hour in range(24)]
+NOTHING_FITS = "No explanation fits all of these hours."
+
+
+def run(*arguments):
+    command = [os.environ["PROGRAM"], *arguments, "--clock", "clock.csv", "--peak", "peak.csv"]
+    result = subprocess.run(command, capture_output=True, text=True)
+    assert result.stderr == "", result.stderr
+    return result.stdout.splitlines()
+
+
+def write_trades(trades):
+    with open("trades.csv", "w") as file:
+        file.write("id,counterparty,side,period,load,kwh\n")
+        for number, (period, load, total) in enumerate(trades):
+            file.write(f"T{number},Nord,buy,{period},{load},{total}\n")
+
+
+def explain(title, ours, theirs, extra=0):
+    """Their schedule is the net of `theirs`, with `extra` kWh more in each hour of the quarter."""
+    assert len(ours) == 2000
+    write_trades(theirs)
+    net = dict(row.split(",")[1:] for row in run("net", "trades.csv")[1:])
+    with open("schedule.csv", "w") as file:
+        file.write("counterparty,hour,kwh\n")
+        file.writelines(f"Nord,{hour},{int(net.get(hour, 0)) + extra}\n" for hour in hours)
+    write_trades(ours)
+
+    # This counts the processor's time, as other scripts run beside this one.
+    before = resource.getrusage(resource.RUSAGE_CHILDREN)
+    lines = run("explain", "trades.csv", "schedule.csv")
+    after = resource.getrusage(resource.RUSAGE_CHILDREN)
+    seconds = after.ru_utime + after.ru_stime - before.ru_utime - before.ru_stime
+    print(f"{title}: {seconds:.1f} s, and at most {after.ru_maxrss // 1024} MB")
+    assert seconds < 10, title
+    return lines[1:]
+
+
+def left_out(opening, *numbers):
+    mistakes = "; ".join(f"they have left out trade T{number}" for number in numbers)
+    return f"  {opening} by 3 mistakes: {mistakes}."
+
+
+def even_trades(periods, load="base"):
+    """Each hour's quantity is even, so no mistakes add up to an odd difference."""
+    size = {"base": 2208, "peak": 66 * 12, "offpeak": 2208 - 66 * 12}[load]
+    return [
+        (period, load, 2 * random.randint(1, 10**9) * {7: size, 10: 24, 16: 1}[len(period)])
+        for period in periods
+    ]
+
+
+one_day = hours[24:44] * 100
+books = {
+    "one day": even_trades(one_day),
+    "days": even_trades(random.choices(days, k=2000)),
+    "quarters and hours": even_trades(["2027-Q3"] * 99 + random.sample(hours, 1901)),
+    "peak and offpeak": even_trades(["2027-Q3"] * 99, "peak")
+        + even_trades(["2027-Q3"] * 99, "offpeak")
+        + even_trades(random.sample(hours, 1802)),
+    "alike hours": [(hour, "base", 2) for hour in one_day],
+    "alike quarters": [("2027-Q3", "base", 4416)] * 99 + [(h, "base", 2) for h in hours[:1901]],
+}
+
+for title, book in books.items():
+    assert explain(f"{title}, nothing fits", book, book, extra=1) == [
+        f"  {NOTHING_FITS}",
+        "  2027-07-01 to 2027-09-30: differs in 2208 hours",
+        f"    {NOTHING_FITS}",
+    ]
+
+book = books["one day"]
+assert explain("the last three", book, book[:-3]) == [left_out("Explained", 1997, 1998, 1999)]
+
+# A million explanations fit, and the first of them begins late in the file.
+book = [(hour, "base", 2 + index // 100) for index, hour in enumerate(sorted(one_day))]
+assert explain("alike", book, book[:1700] + book[1701:1800] + book[1801:1999]) == [
+    left_out("Explained", 1700, 1800, 1900),
+    left_out("Or", 1700, 1800, 1901),
+    left_out("Or", 1700, 1800, 1902),
+    "  Others fit too.",
+]
