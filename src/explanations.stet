@@ -339,6 +339,19 @@ spec fn is_only_moved(span: Span, shift: Shift, comparison: Comparison, clock: C
     and every other: Span { not is_shifted_stretch(other, shift, comparison, clock) }
 }
 
+// Whether `check` names this as a shifted stretch or a move.
+pub spec fn is_stretch(
+  explanation: Explanation,
+  comparison: Comparison,
+  clock: ClockTable,
+) -> Bool {
+  match explanation {
+    :trade(_, _) => false
+    :schedule(span, shift) => is_shifted_stretch(span, shift, comparison, clock)
+    :moved(span, shift) => is_only_moved(span, shift, comparison, clock)
+  }
+}
+
 pub spec fn names_the_right_stretches(
   found: [Explanation],
   comparison: Comparison,

@@ -1,4 +1,6 @@
 // Looks for mistakes in our trades that together account for all the differences in a schedule.
+part proofs/mistakes
+
 import ./clock_table { Hour, Span }
 import ./explanations { Slip }
 import ./runs { Comparison }
@@ -10,24 +12,96 @@ pub data Mistake { row: Size, slip: Slip }
 // In the order in which they're reported.
 const slips: [Slip; 5] = [:omitted, :doubled, :reversed, :shifted(:early), :shifted(:late)]
 
+// What making this mistake would add to our net in an hour.
+spec fn Mistake.gap(self, trades: [Trade], hour: Int) -> Int {
+  trade = trades.get(@row) else return 0
+  explanations.slip_gap(trade, @slip, hour)
+}
+
+spec fn explains_hour(
+  mistakes: [Mistake],
+  trades: [Trade],
+  comparison: Comparison,
+  hour: Hour,
+) -> Bool {
+  comparison.theirs.at(hour)
+    == comparison.ours.at(hour) + mistakes.sum(mistake => mistake.gap(trades, hour))
+}
+
+// Each mistake is about a later trade than the one before it, and our net would equal their
+// schedule if we made them all.
+pub spec fn explains(mistakes: [Mistake], trades: [Trade], comparison: Comparison) -> Bool {
+  opaque
+  (every mistake in mistakes { mistake.row < trades.size })
+    and (every i in 1..mistakes.size { mistakes[i - 1].row < mistakes[i].row })
+    and every hour in comparison.period.start..comparison.period.end {
+      explains_hour(mistakes, trades, comparison, hour)
+    }
+}
+
+pub spec fn can_explain(count: Int, trades: [Trade], comparison: Comparison) -> Bool {
+  any mistakes: List<Mistake> {
+    mistakes.size == count and explains(mistakes, trades, comparison)
+  }
+}
+
 fn fits_hour(mistakes: [Mistake], trades: [Trade], comparison: Comparison, hour: Hour) -> Bool {
+  claim result
+    == (not comparison.period.has(hour) or explains_hour(mistakes, trades, comparison, hour))
+
   not comparison.period.has(hour)
     or comparison.theirs.at(hour) - comparison.ours.at(hour)
       == mistakes.sum(mistake => explanations.gap_from(trades[mistake.row], mistake.slip, hour))
 }
 
+fn fits_near(mistakes: [Mistake], trades: [Trade], comparison: Comparison, trade: Trade) -> Bool {
+  claim result == every hour in comparison.period.start..comparison.period.end {
+    not is_near(trade, hour) or explains_hour(mistakes, trades, comparison, hour)
+  }
+
+  trade.hours.all(own => {
+    fits_hour(mistakes, trades, comparison, own - 1)
+      and fits_hour(mistakes, trades, comparison, own)
+      and fits_hour(mistakes, trades, comparison, own + 1)
+  })
+}
+
 // Only the hours that differ, and those in or next to a mistaken trade, can fail to fit.
 fn fits(mistakes: [Mistake], trades: [Trade], comparison: Comparison) -> Bool {
+  claim result == explains(mistakes, trades, comparison)
+
+  for i in 1..mistakes.size {
+    if mistakes[i - 1].row >= mistakes[i].row { return false }
+  }
+
   for run in comparison.runs {
     for hour in run.span.start..run.span.end {
       if not fits_hour(mistakes, trades, comparison, hour) { return false }
     }
   }
 
-  for mistake in mistakes {
-    for hour in trades[mistake.row].hours {
-      for near in hour - 1..hour + 2 {
-        if not fits_hour(mistakes, trades, comparison, near) { return false }
+  if not mistakes.all(mistake => fits_near(mistakes, trades, comparison, trades[mistake.row])) {
+    return false
+  }
+
+  prove every mistake in mistakes { mistake.row < trades.size }
+  prove every run in comparison.runs {
+    every hour in run.span.start..run.span.end { explains_hour(mistakes, trades, comparison, hour) }
+  }
+
+  prove every mistake in mistakes {
+    every hour in comparison.period.start..comparison.period.end {
+      not is_near(trades[mistake.row], hour) or explains_hour(mistakes, trades, comparison, hour)
+    }
+  }
+
+  prove every hour in comparison.period.start..comparison.period.end {
+    explains_hour(mistakes, trades, comparison, hour)
+  } by {
+    if every mistake in mistakes { not is_near(trades[mistake.row], hour) } {
+      distant_hours_are_unchanged(mistakes, trades, hour)
+      prove if comparison.gap_at(hour) != 0 {
+        any run in comparison.runs { run.span.has(hour) }
       }
     }
   }
@@ -47,11 +121,47 @@ fn weight(hour: Hour) -> Fingerprint {
   (bits ^ (bits >> 31)) >> 4
 }
 
+spec fn weigh_gaps(comparison: Comparison, start: Hour, end: Hour) -> Int {
+  decreases end - start
+
+  if end <= start { return 0 }
+  weigh_gaps(comparison, start, end - 1) + weight(end - 1) * comparison.gap_at(end - 1)
+}
+
+spec fn weigh_slip(trade: Trade, slip: Slip, start: Hour, end: Hour) -> Int {
+  decreases end - start
+
+  if end <= start { return 0 }
+  weigh_slip(trade, slip, start, end - 1)
+    + weight(end - 1) * explanations.slip_gap(trade, slip, end - 1)
+}
+
+spec fn Mistake.weighs(self, trades: [Trade], start: Hour, end: Hour) -> Int {
+  trade = trades.get(@row) else return 0
+  weigh_slip(trade, @slip, start, end)
+}
+
 fn fingerprint_of_runs(comparison: Comparison) -> Fingerprint {
+  spec period = comparison.period
+  claim result == weigh_gaps(comparison, period.start, period.end)
+
   var total: Fingerprint = 0
-  for run in comparison.runs {
-    for hour in run.span.start..run.span.end { total += weight(hour) * run.gap }
+  spec var done: Hour = period.start
+  for at, run in comparison.runs {
+    invariant done == if at == 0 { period.start } else { comparison.runs[at - 1].span.end }
+    invariant total == weigh_gaps(comparison, period.start, done)
+
+    proof agreeing_hours_weigh_nothing(comparison, period.start, done, run.span.start)
+    for hour in run.span.start..run.span.end {
+      invariant total == weigh_gaps(comparison, period.start, hour)
+
+      total += weight(hour) * run.gap
+    }
+
+    spec done = run.span.end
   }
+
+  proof agreeing_hours_weigh_nothing(comparison, period.start, done, max(done, period.end))
 
   total
 }
@@ -65,8 +175,12 @@ fn reach(trade: Trade, period: Span) -> Span {
 }
 
 fn fingerprint_of_slip(trade: Trade, slip: Slip, span: Span) -> Fingerprint {
+  claim result == weigh_slip(trade, slip, span.start, span.end)
+
   var total: Fingerprint = 0
   for hour in span.start..span.end {
+    invariant total == weigh_slip(trade, slip, span.start, hour)
+
     total += weight(hour) * explanations.gap_from(trade, slip, hour)
   }
 
@@ -75,14 +189,48 @@ fn fingerprint_of_slip(trade: Trade, slip: Slip, span: Span) -> Fingerprint {
 
 data Candidate { mistake: Mistake, fingerprint: Fingerprint }
 
+spec fn is_in_reach(mistake: Mistake, trades: [Trade], period: Span) -> Bool {
+  trades.get(mistake.row) is some(trade)
+    and max(trade.hours[0] - 1, period.start)
+      < min(trade.hours[trade.hours.size - 1] + 2, period.end)
+}
+
+// The candidates are in order of row and have the right fingerprints, and none is missing that's in
+// reach and above the row `end`.
+spec fn are_listed(candidates: [Candidate], trades: [Trade], period: Span, end: Int) -> Bool {
+  (every candidate in candidates {
+    candidate.fingerprint == candidate.mistake.weighs(trades, period.start, period.end)
+  })
+    and (every j in 0..candidates.size {
+      every i in 0..j { candidates[i].mistake.row <= candidates[j].mistake.row }
+    })
+    and every mistake: Mistake {
+      if mistake.row < end and is_in_reach(mistake, trades, period) {
+        any candidate in candidates { candidate.mistake == mistake }
+      }
+    }
+}
+
 // A mistake that changes no compared hour is never among the fewest, so a trade that's out of
 // reach is left out. That's what keeps the search of a single day short.
 fn list_candidates(trades: [Trade], period: Span) -> List<Candidate> {
+  claim are_listed(result, trades, period, trades.size)
+
   var candidates = List<Candidate>()
   for row, trade in trades {
+    invariant are_listed(candidates, trades, period, row)
+    invariant every candidate in candidates { candidate.mistake.row < row }
+
     span = reach(trade, period)
     if span.start >= span.end { continue }
-    for slip in slips {
+    for done, slip in slips {
+      invariant are_listed(candidates, trades, period, row)
+      invariant every candidate in candidates { candidate.mistake.row <= row }
+      invariant every listed in slips[..done] {
+        any candidate in candidates { candidate.mistake == Mistake { row, slip: listed } }
+      }
+
+      proof only_the_reach_is_weighed(trade, slip, period, span)
       fingerprint = fingerprint_of_slip(trade, slip, span)
       candidates.push(Candidate { mistake: Mistake { row, slip }, fingerprint })
     }
@@ -94,17 +242,44 @@ fn list_candidates(trades: [Trade], period: Span) -> List<Candidate> {
 // Tries each choice of all but the last mistake, in order, and looks up the last by its
 // fingerprint.
 pub type Search {
-  trades: [Trade],
-  comparison: read Comparison,
+  pub readonly trades: [Trade],
+  pub readonly comparison: read Comparison,
   target: Fingerprint,
   candidates: List<Candidate>,
   by_fingerprint: Map<Fingerprint, List<Candidate>>,
 }
+  claim @target == weigh_gaps(@comparison, @comparison.period.start, @comparison.period.end)
+  claim are_listed(@candidates, @trades, @comparison.period, @trades.size)
+  claim every candidate in @candidates {
+    @by_fingerprint.get(candidate.fingerprint) is some(alike) and alike.has(candidate)
+  }
 
 pub fn Search.new(trades: [Trade], comparison: Comparison) -> Search {
+  claim identical(result.trades, trades) and identical(result.comparison, comparison)
+
   candidates = list_candidates(trades, comparison.period)
   by_fingerprint = candidates.group_by(candidate => candidate.fingerprint)
   Search { trades, comparison, target: fingerprint_of_runs(comparison), candidates, by_fingerprint }
+}
+
+spec fn Search.all_explain(self, found: [List<Mistake>], count: Int) -> Bool {
+  every made in found { made.size == count and explains(made, @trades, @comparison) }
+}
+
+// Each of these is `count` mistakes that explain the differences, and there's at least one unless
+// that's impossible, or can be done with one mistake less.
+pub spec fn Search.is_answer(self, found: [List<Mistake>], count: Int) -> Bool {
+  @all_explain(found, count)
+    and (found.size > 0
+      or not can_explain(count, @trades, @comparison)
+      or can_explain(count - 1, @trades, @comparison))
+}
+
+// No candidate completes these mistakes to an explanation with the right fingerprint.
+spec fn Search.is_dead_end(self, chosen: [Mistake], rest: Int) -> Bool {
+  every last in @candidates {
+    last.fingerprint != rest or not explains(chosen + [last.mistake], @trades, @comparison)
+  }
 }
 
 // Adds the explanations that are `chosen` and one more mistake, whose fingerprint must be `rest`.
@@ -115,10 +290,18 @@ fn Search.complete(
   wanted: Int,
   edit found: List<List<Mistake>>,
 ) {
+  claim if @all_explain(old found, chosen.size + 1) { @all_explain(found, chosen.size + 1) }
+  claim found.size >= (old found).size
+  claim found.size > 0 or wanted <= 0 or @is_dead_end(chosen, rest)
+
   candidates = @by_fingerprint.get(rest) else return
-  for last in candidates {
+  for tried, last in candidates {
+    invariant if @all_explain(old found, chosen.size + 1) { @all_explain(found, chosen.size + 1) }
+    invariant found.size > 0 or every each in candidates[..tried] {
+      not explains(chosen + [each.mistake], @trades, @comparison)
+    }
+
     if found.size >= wanted { return }
-    if chosen.any(mistake => mistake.row >= last.mistake.row) { continue }
     mistakes = chosen + [last.mistake]
     if fits(mistakes, @trades, @comparison) { found.push(mistakes) }
   }
@@ -126,30 +309,55 @@ fn Search.complete(
 
 // These three return the first `wanted` explanations of their size, if none is shorter.
 pub fn Search.singles(self, wanted: Int) -> List<List<Mistake>> {
+  require wanted > 0
+  claim @is_answer(result, 1)
+
   var found = List<List<Mistake>>()
   @complete([], @target, wanted, edit found)
+  proof no_single_is_missed(self)
   found
 }
 
 pub fn Search.pairs(self, wanted: Int) -> List<List<Mistake>> {
+  require wanted > 0
+  claim @is_answer(result, 2)
+
   var found = List<List<Mistake>>()
-  for first in @candidates {
+  for at, first in @candidates {
+    invariant @all_explain(found, 2)
+    invariant found.size > 0 or every i in 0..at { @begins_no_pair(i) }
+
     @complete([first.mistake], @target - first.fingerprint, wanted, edit found)
   }
 
+  proof no_pair_is_missed(self)
   found
 }
 
 pub fn Search.triples(self, wanted: Int) -> List<List<Mistake>> {
+  require wanted > 0
+  claim @is_answer(result, 3)
+
   var found = List<List<Mistake>>()
   for at, first in @candidates {
+    invariant @all_explain(found, 3)
+    invariant found.size > 0 or every i in 0..at {
+      every j in i + 1..@candidates.size { @begin_no_triple(i, j) }
+    }
+
     if found.size >= wanted { break }
-    for second in @candidates[at + 1..] {
+    spec had = found.size
+    for next in at + 1..@candidates.size {
+      invariant @all_explain(found, 3) and found.size >= had
+      invariant found.size > 0 or every j in at + 1..next { @begin_no_triple(at, j) }
+
+      second = @candidates[next]
       if second.mistake.row == first.mistake.row { continue }
       rest = @target - first.fingerprint - second.fingerprint
       @complete([first.mistake, second.mistake], rest, wanted, edit found)
     }
   }
 
+  proof no_triple_is_missed(self)
   found
 }

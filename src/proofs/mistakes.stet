@@ -1,0 +1,228 @@
+// Why the search's shortcuts never lose an explanation.
+part of mistakes
+
+spec fn is_near(trade: Trade, hour: Int) -> Bool {
+  any own in trade.hours { own - 1 <= hour <= own + 1 }
+}
+
+proof fn distant_hours_are_unchanged(mistakes: [Mistake], trades: [Trade], hour: Int) {
+  require every mistake in mistakes {
+    mistake.row < trades.size and not is_near(trades[mistake.row], hour)
+  }
+
+  claim mistakes.sum(mistake => mistake.gap(trades, hour)) == 0
+
+  sum_bounds(mistakes, mistake => mistake.gap(trades, hour), 0, 0)
+}
+
+proof fn slips_reach_one_hour(trade: Trade, slip: Slip, hour: Int) {
+  claim if hour < trade.hours[0] - 1 or hour > trade.hours[trade.hours.size - 1] + 1 {
+    explanations.slip_gap(trade, slip, hour) == 0
+  }
+
+  prove every i in 0..trade.hours.size {
+    trade.hours[0] <= trade.hours[i] <= trade.hours[trade.hours.size - 1]
+  }
+}
+
+proof fn agreeing_hours_weigh_nothing(comparison: Comparison, start: Hour, from: Hour, end: Hour) {
+  require start <= from <= end
+  require every hour in from..end { comparison.gap_at(hour) == 0 }
+  claim weigh_gaps(comparison, start, end) == weigh_gaps(comparison, start, from)
+  decreases end - from
+
+  if from < end {
+    agreeing_hours_weigh_nothing(comparison, start, from, end - 1)
+  }
+}
+
+proof fn weigh_up_to(trade: Trade, slip: Slip, start: Hour, span: Span, end: Hour) {
+  require start <= span.start < span.end
+  require every hour in start..end {
+    span.has(hour) or explanations.slip_gap(trade, slip, hour) == 0
+  }
+
+  claim weigh_slip(trade, slip, start, end)
+    == weigh_slip(trade, slip, span.start, min(end, span.end))
+  decreases end - start
+
+  if start < end { weigh_up_to(trade, slip, start, span, end - 1) }
+}
+
+proof fn only_the_reach_is_weighed(trade: Trade, slip: Slip, period: Span, span: Span) {
+  require span.start == max(trade.hours[0] - 1, period.start)
+  require span.end == min(trade.hours[trade.hours.size - 1] + 2, period.end)
+  require span.start < span.end
+  claim weigh_slip(trade, slip, period.start, period.end)
+    == weigh_slip(trade, slip, span.start, span.end)
+
+  prove every hour in period.start..period.end {
+    span.has(hour) or explanations.slip_gap(trade, slip, hour) == 0
+  } by {
+    slips_reach_one_hour(trade, slip, hour)
+  }
+
+  weigh_up_to(trade, slip, period.start, span, period.end)
+}
+
+proof fn weigh_one_more_hour(made: [Mistake], trades: [Trade], start: Hour, end: Hour) {
+  require start < end
+  claim made.sum(mistake => mistake.weighs(trades, start, end))
+    == made.sum(mistake => mistake.weighs(trades, start, end - 1))
+      + weight(end - 1) * made.sum(mistake => mistake.gap(trades, end - 1))
+  decreases made.size
+
+  if made.last() is some(last) {
+    weigh_one_more_hour(made[..made.size - 1], trades, start, end)
+    prove last.weighs(trades, start, end)
+      == last.weighs(trades, start, end - 1) + weight(end - 1) * last.gap(trades, end - 1)
+  }
+}
+
+proof fn fingerprints_add_up(
+  made: [Mistake],
+  trades: [Trade],
+  comparison: Comparison,
+  start: Hour,
+  end: Hour,
+) {
+  require every hour in start..end { explains_hour(made, trades, comparison, hour) }
+  claim weigh_gaps(comparison, start, end)
+    == made.sum(mistake => mistake.weighs(trades, start, end))
+  decreases end - start
+
+  if start < end {
+    fingerprints_add_up(made, trades, comparison, start, end - 1)
+    weigh_one_more_hour(made, trades, start, end)
+    prove explains_hour(made, trades, comparison, end - 1)
+  } else {
+    sum_bounds(made, mistake => mistake.weighs(trades, start, end), 0, 0)
+  }
+}
+
+proof fn out_of_reach_is_needless(
+  made: List<Mistake>,
+  at: Int,
+  trades: [Trade],
+  comparison: Comparison,
+) {
+  require 0 <= at < made.size and explains(made, trades, comparison)
+  require not is_in_reach(made[at], trades, comparison.period)
+  claim can_explain(made.size - 1, trades, comparison)
+
+  spec rest = made.without(at)
+  prove every hour in comparison.period.start..comparison.period.end {
+    explains_hour(rest, trades, comparison, hour)
+  } by {
+    prove explains_hour(made, trades, comparison, hour)
+    slips_reach_one_hour(trades[made[at].row], made[at].slip, hour)
+    sum_without(made, at, mistake => mistake.gap(trades, hour))
+  }
+
+  prove rest.size == made.size - 1 and explains(rest, trades, comparison)
+}
+
+// Where a mistake is among the candidates.
+spec fn Search.position(self, mistake: Mistake) -> Int {
+  @candidates.find_where(candidate => candidate.mistake == mistake) else -1
+}
+
+spec fn Search.lists(self, mistake: Mistake) -> Bool {
+  at = @position(mistake)
+  0 <= at < @candidates.size
+    and @candidates[at].mistake == mistake
+    and @candidates[at].fingerprint
+      == mistake.weighs(@trades, @comparison.period.start, @comparison.period.end)
+}
+
+// An explanation that can't be shortened is made of candidates whose fingerprints add up.
+proof fn shortest_is_listed(search: Search, made: List<Mistake>) {
+  require explains(made, search.trades, search.comparison)
+  require not can_explain(made.size - 1, search.trades, search.comparison)
+
+  spec period = search.comparison.period
+  claim every i in 0..made.size { search.lists(made[i]) }
+  claim search.target
+    == made.sum(mistake => mistake.weighs(search.trades, period.start, period.end))
+
+  prove every i in 0..made.size { is_in_reach(made[i], search.trades, period) } by {
+    if not is_in_reach(made[i], search.trades, period) {
+      out_of_reach_is_needless(made, i, search.trades, search.comparison)
+    }
+  }
+
+  fingerprints_add_up(made, search.trades, search.comparison, period.start, period.end)
+}
+
+spec fn Search.begins_no_pair(self, i: Int) -> Bool {
+  first = @candidates.get(i) else return true
+  @is_dead_end([first.mistake], @target - first.fingerprint)
+}
+
+spec fn Search.begin_no_triple(self, i: Int, j: Int) -> Bool {
+  first = @candidates.get(i) else return true
+  second = @candidates.get(j) else return true
+  first.mistake.row == second.mistake.row
+    or @is_dead_end(
+      [first.mistake, second.mistake],
+      @target - first.fingerprint - second.fingerprint,
+    )
+}
+
+proof fn no_single_is_missed(search: Search) {
+  claim if search.is_dead_end([], search.target) { search.is_answer([], 1) }
+
+  if search.is_dead_end([], search.target)
+      and not can_explain(0, search.trades, search.comparison) {
+    prove every made: List<Mistake> {
+      if made.size == 1 { not explains(made, search.trades, search.comparison) }
+    } by {
+      if explains(made, search.trades, search.comparison) {
+        shortest_is_listed(search, made)
+        prove search.lists(made[0])
+        prove made == [made[0]]
+      }
+    }
+  }
+}
+
+proof fn no_pair_is_missed(search: Search) {
+  spec found_none = every i in 0..search.candidates.size { search.begins_no_pair(i) }
+  claim if found_none { search.is_answer([], 2) }
+
+  if found_none and not can_explain(1, search.trades, search.comparison) {
+    prove every made: List<Mistake> {
+      if made.size == 2 { not explains(made, search.trades, search.comparison) }
+    } by {
+      if explains(made, search.trades, search.comparison) {
+        shortest_is_listed(search, made)
+        prove search.lists(made[0]) and search.lists(made[1])
+        prove search.begins_no_pair(search.position(made[0]))
+        prove made == [made[0]] + [made[1]]
+      }
+    }
+  }
+}
+
+proof fn no_triple_is_missed(search: Search) {
+  spec found_none = every i in 0..search.candidates.size {
+    every j in i + 1..search.candidates.size { search.begin_no_triple(i, j) }
+  }
+
+  claim if found_none { search.is_answer([], 3) }
+
+  if found_none and not can_explain(2, search.trades, search.comparison) {
+    prove every made: List<Mistake> {
+      if made.size == 3 { not explains(made, search.trades, search.comparison) }
+    } by {
+      if explains(made, search.trades, search.comparison) {
+        shortest_is_listed(search, made)
+        prove search.lists(made[0]) and search.lists(made[1]) and search.lists(made[2])
+        prove made[0].row < made[1].row
+        prove search.position(made[0]) < search.position(made[1])
+        prove search.begin_no_triple(search.position(made[0]), search.position(made[1]))
+        prove made == [made[0], made[1]] + [made[2]]
+      }
+    }
+  }
+}
