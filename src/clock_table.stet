@@ -74,7 +74,7 @@ proof fn at_most_one_change(clock: ClockTable, a: Int, b: Int) {
 }
 
 // The clock may show the same hour twice in a row, but never an earlier one.
-proof fn never_runs_backward(clock: ClockTable, a: Int, b: Int) {
+pub proof fn never_runs_backward(clock: ClockTable, a: Int, b: Int) {
   require a <= b
   claim clock.shows(a) <= clock.shows(b)
   claim if b >= a + 2 { clock.shows(a) < clock.shows(b) }
@@ -218,8 +218,16 @@ fn ClockTable.days(self, first: Day, end: Day) -> Span {
   Span { start, end: @first_hour_from(calendar.midnight(end)) }
 }
 
+// The span runs from the midnight that begins `first` to the one that ends `last`.
+pub spec fn ClockTable.is_span_of(self, span: Span, first: Int, last: Int) -> Bool {
+  (every hour: Int { (hour >= span.start) == (@shows(hour) >= 24 * first) })
+    and every hour: Int { (hour >= span.end) == (@shows(hour) >= 24 * (last + 1)) }
+}
+
 // Returns the hours of a day on which something is traded or scheduled, or between two such days.
 pub fn ClockTable.hours_of(self, day: Day) -> Span {
+  claim @is_span_of(result, day, day)
+
   @days(day, day + 1) catch _ { panic("the table covers every hour that has been read") }
 }
 

@@ -1,6 +1,8 @@
 // Chooses what `explain` says about a schedule that differs.
+part proofs/diagnoses
+
 import ./calendar { Day }
-import ./clock_table { ClockTable }
+import ./clock_table { ClockTable, Span }
 import ./explanations { Explanation }
 import ./mistakes { Mistake, Search }
 import ./runs { Comparison }
@@ -73,16 +75,93 @@ fn judge(trades: [Trade], comparison: Comparison, clock: ClockTable) -> Verdict 
 // Consecutive days, from `first` to `last`, that each differ and have this verdict.
 pub data DayGroup { first: Day, last: Day, differing_hours: Int, verdict: Verdict }
 
+spec fn DayGroup.has(self, hour: Int, clock: ClockTable) -> Bool {
+  24 * @first <= clock.shows(hour) < 24 * (@last + 1)
+}
+
+// The group counts the hours that differ on its days, and each day has its verdict.
+spec fn DayGroup.is_right(
+  self,
+  trades: [Trade],
+  comparison: Comparison,
+  clock: ClockTable,
+) -> Bool {
+  @first <= @last
+    and (any span: Span {
+      clock.is_span_of(span, @first, @last)
+        and @differing_hours == comparison.count_differing(span.start, span.end)
+    })
+    and every day in @first..@last + 1 { @verdict.is_right_on(day, trades, comparison, clock) }
+}
+
+spec fn Verdict.is_right_on(
+  self,
+  day: Int,
+  trades: [Trade],
+  comparison: Comparison,
+  clock: ClockTable,
+) -> Bool {
+  any that_day: Comparison {
+    identical(that_day.ours, comparison.ours)
+      and identical(that_day.theirs, comparison.theirs)
+      and clock.is_span_of(that_day.period, day, day)
+      and that_day.runs.size > 0
+      and @is_right(trades, that_day, clock)
+  }
+}
+
+// The groups are right, in order and apart, so each differing hour is counted in exactly one.
+spec fn are_right(
+  groups: [DayGroup],
+  trades: [Trade],
+  comparison: Comparison,
+  clock: ClockTable,
+) -> Bool {
+  (every group in groups { group.is_right(trades, comparison, clock) })
+    and (every i in 1..groups.size { groups[i - 1].last < groups[i].first })
+    and every hour in comparison.period.start..comparison.period.end {
+      comparison.gap_at(hour) == 0 or any group in groups { group.has(hour, clock) }
+    }
+}
+
 fn judge_days(trades: [Trade], comparison: Comparison, clock: ClockTable) -> List<DayGroup> {
+  claim are_right(result, trades, comparison, clock)
+
   var groups = List<DayGroup>()
   extent = comparison.extent() else return groups
-  for day in clock.wall(extent.start).day()..clock.wall(extent.end - 1).day() + 1 {
+  first_day = clock.wall(extent.start).day()
+  last_day = clock.wall(extent.end - 1).day()
+  prove every hour in extent.start..extent.end {
+    24 * first_day <= clock.shows(hour) < 24 * (last_day + 1)
+  } by {
+    clock_table.never_runs_backward(clock, extent.start, hour)
+    clock_table.never_runs_backward(clock, hour, extent.end - 1)
+  }
+
+  for day in first_day..last_day + 1 {
+    invariant every group in groups {
+      group.last < day and group.is_right(trades, comparison, clock)
+    }
+
+    invariant every i in 1..groups.size { groups[i - 1].last < groups[i].first }
+    invariant every hour in extent.start..extent.end {
+      if comparison.gap_at(hour) != 0 and clock.shows(hour) < 24 * day {
+        any group in groups { group.has(hour, clock) }
+      }
+    }
+
     that_day = comparison.during(clock.hours_of(day))
     if that_day.agrees() { continue }
 
     differing_hours = that_day.differing_hours()
     verdict = judge(trades, that_day, clock)
+    prove clock.is_span_of(that_day.period, day, day)
+    prove verdict.is_right_on(day, trades, comparison, clock)
+    prove differing_hours == comparison.count_differing(that_day.period.start, that_day.period.end)
     if edit groups.last() is some(group) and group.last == day - 1 and group.verdict == verdict {
+      proof one_more_day(
+        comparison, clock, group.first, day, that_day.period, group.differing_hours,
+      )
       group.last = day
       group.differing_hours += differing_hours
     } else {
@@ -100,6 +179,12 @@ const hours_in_longest_day = 25
 pub fn diagnose(trades: [Trade], comparison: Comparison, clock: ClockTable) -> Diagnosis {
   require not comparison.agrees()
   claim result.verdict.is_right(trades, comparison, clock)
+  claim if result.verdict.causes.is_empty()
+      and comparison.period.end - comparison.period.start > 25 {
+    are_right(result.days, trades, comparison, clock)
+  } else {
+    result.days.is_empty()
+  }
 
   verdict = judge(trades, comparison, clock)
   is_day_or_hour = comparison.period.end <= comparison.period.start + hours_in_longest_day

@@ -101,11 +101,46 @@ pub fn Comparison.new(take ours: Profile, take theirs: Profile, period: Span) ->
 
 // Compares the same profiles over a short period, without going through all of their hours.
 pub fn Comparison.during(self, period: Span) -> Comparison {
+  claim identical(result.ours, @ours) and identical(result.theirs, @theirs)
+  claim result.period == period
+
   hours = List.filled_by(period.size(), i => period.start + i)
   Comparison { ours: @ours, theirs: @theirs, period, runs: between(@ours, @theirs, period, hours) }
 }
 
-pub fn Comparison.differing_hours(self) -> Int { @runs.sum(run => run.span.size()) }
+pub spec fn Comparison.count_differing(self, start: Hour, end: Hour) -> Int {
+  range_list(start, end).count(hour => @gap_at(hour) != 0)
+}
+
+pub proof fn counts_add_up(comparison: Comparison, start: Hour, middle: Hour, end: Hour) {
+  require start <= middle <= end
+  claim comparison.count_differing(start, end)
+    == comparison.count_differing(start, middle) + comparison.count_differing(middle, end)
+}
+
+pub fn Comparison.differing_hours(self) -> Int {
+  claim result == @count_differing(@period.start, @period.end)
+
+  var count = 0
+  spec var done: Hour = @period.start
+  for at, run in @runs {
+    invariant done == if at == 0 { @period.start } else { @runs[at - 1].span.end }
+    invariant count == @count_differing(@period.start, done)
+
+    prove every hour in done..run.span.start { @gap_at(hour) == 0 }
+    prove @count_differing(done, run.span.start) == 0
+    prove @count_differing(run.span.start, run.span.end) == run.span.end - run.span.start
+    proof counts_add_up(self, @period.start, done, run.span.start)
+    proof counts_add_up(self, @period.start, run.span.start, run.span.end)
+    count += run.span.size()
+    spec done = run.span.end
+  }
+
+  prove every hour in done..@period.end { @gap_at(hour) == 0 }
+  prove @count_differing(done, max(done, @period.end)) == 0
+  proof counts_add_up(self, @period.start, done, max(done, @period.end))
+  count
+}
 
 pub fn Comparison.agrees(self) -> Bool {
   claim result == every hour in @period.start..@period.end { @theirs.at(hour) == @ours.at(hour) }

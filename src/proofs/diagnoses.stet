@@ -1,0 +1,36 @@
+// Why a group's count stays right as the group grows.
+part of diagnoses
+
+proof fn one_more_day(
+  comparison: Comparison,
+  clock: ClockTable,
+  first: Day,
+  day: Day,
+  hours: Span,
+  count: Int,
+) {
+  require first < day and clock.is_span_of(hours, day, day)
+  require any span: Span {
+    clock.is_span_of(span, first, day - 1)
+      and count == comparison.count_differing(span.start, span.end)
+  }
+
+  spec total = count + comparison.count_differing(hours.start, hours.end)
+  claim any span: Span {
+    clock.is_span_of(span, first, day) and total == comparison.count_differing(span.start, span.end)
+  }
+
+  prove every span: Span {
+    if clock.is_span_of(span, first, day - 1) {
+      clock.is_span_of(Span { start: span.start, end: hours.end }, first, day)
+        and comparison.count_differing(span.start, hours.end)
+          == comparison.count_differing(span.start, span.end)
+            + comparison.count_differing(hours.start, hours.end)
+    }
+  } by {
+    prove clock.shows(span.end) >= 24 * day and clock.shows(hours.start) >= 24 * day
+    prove clock.shows(hours.end) >= 24 * (day + 1)
+    prove span.end == hours.start
+    runs.counts_add_up(comparison, span.start, hours.start, hours.end)
+  }
+}
