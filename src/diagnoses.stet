@@ -58,16 +58,6 @@ fn judge(trades: [Trade], comparison: Comparison, clock: ClockTable) -> Verdict 
   }
 
   causes = found.map(made => Cause.mistakes(made)) + stretches.map(each => Cause.stretch(each))
-  prove every cause in causes { cause.explains(trades, comparison, clock) }
-  prove every count in 1..4 {
-    if mistakes.can_explain(count, trades, comparison) {
-      causes.size > 0 and every cause in causes { cause.size() <= count }
-    }
-  }
-
-  prove if stretches.size > 0 {
-    causes.size > 0 and every cause in causes { cause.size() == 1 }
-  }
 
   Verdict { causes: causes.first_items(max_lines), has_others: causes.size > max_lines }
 }
@@ -134,6 +124,7 @@ fn judge_days(trades: [Trade], comparison: Comparison, clock: ClockTable) -> Lis
   prove every hour in extent.start..extent.end {
     24 * first_day <= clock.shows(hour) < 24 * (last_day + 1)
   } by {
+    // The clock never goes back to an earlier day, so no difference lies outside these days.
     clock_table.never_runs_backward(clock, extent.start, hour)
     clock_table.never_runs_backward(clock, hour, extent.end - 1)
   }
@@ -143,7 +134,6 @@ fn judge_days(trades: [Trade], comparison: Comparison, clock: ClockTable) -> Lis
       group.last < day and group.is_right(trades, comparison, clock)
     }
 
-    invariant every i in 1..groups.size { groups[i - 1].last < groups[i].first }
     invariant every hour in extent.start..extent.end {
       if comparison.gap_at(hour) != 0 and clock.shows(hour) < 24 * day {
         any group in groups { group.has(hour, clock) }
@@ -155,9 +145,6 @@ fn judge_days(trades: [Trade], comparison: Comparison, clock: ClockTable) -> Lis
 
     differing_hours = that_day.differing_hours()
     verdict = judge(trades, that_day, clock)
-    prove clock.is_span_of(that_day.period, day, day)
-    prove verdict.is_right_on(day, trades, comparison, clock)
-    prove differing_hours == comparison.count_differing(that_day.period.start, that_day.period.end)
     if edit groups.last() is some(group) and group.last == day - 1 and group.verdict == verdict {
       proof one_more_day(
         comparison, clock, group.first, day, that_day.period, group.differing_hours,

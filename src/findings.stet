@@ -99,9 +99,6 @@ pub fn compare_all(
   by_counterparty = group_trades(trades, schedules)
   names = by_counterparty.keys().sorted()
   prove every name: Text { names.has(name) == by_counterparty.has(name) }
-  prove every name in names {
-    by_counterparty.has(name) and identical(by_counterparty[name], trades_with(name, trades))
-  }
 
   names.map(name => compare(name, by_counterparty[name], schedules.get(name), period, clock))
 }

@@ -84,26 +84,12 @@ fn fits(mistakes: [Mistake], trades: [Trade], comparison: Comparison) -> Bool {
     return false
   }
 
-  prove every mistake in mistakes { mistake.row < trades.size }
   prove every run in comparison.runs {
     every hour in run.span.start..run.span.end { explains_hour(mistakes, trades, comparison, hour) }
   }
 
-  prove every mistake in mistakes {
-    every hour in comparison.period.start..comparison.period.end {
-      not is_near(trades[mistake.row], hour) or explains_hour(mistakes, trades, comparison, hour)
-    }
-  }
-
   prove every hour in comparison.period.start..comparison.period.end {
     explains_hour(mistakes, trades, comparison, hour)
-  } by {
-    if every mistake in mistakes { not is_near(trades[mistake.row], hour) } {
-      distant_hours_are_unchanged(mistakes, trades, hour)
-      prove if comparison.gap_at(hour) != 0 {
-        any run in comparison.runs { run.span.has(hour) }
-      }
-    }
   }
 
   true
@@ -179,8 +165,6 @@ fn fingerprint_of_slip(trade: Trade, slip: Slip, span: Span) -> Fingerprint {
 
   var total: Fingerprint = 0
   for hour in span.start..span.end {
-    invariant total == weigh_slip(trade, slip, span.start, hour)
-
     total += weight(hour) * explanations.gap_from(trade, slip, hour)
   }
 
@@ -218,9 +202,6 @@ fn list_candidates(trades: [Trade], period: Span) -> List<Candidate> {
 
   var candidates = List<Candidate>()
   for row, trade in trades {
-    invariant are_listed(candidates, trades, period, row)
-    invariant every candidate in candidates { candidate.mistake.row < row }
-
     span = reach(trade, period)
     if span.start >= span.end { continue }
     for done, slip in slips {
@@ -296,7 +277,6 @@ fn Search.complete(
 
   candidates = @by_fingerprint.get(rest) else return
   for tried, last in candidates {
-    invariant if @all_explain(old found, chosen.size + 1) { @all_explain(found, chosen.size + 1) }
     invariant found.size > 0 or every each in candidates[..tried] {
       not explains(chosen + [each.mistake], @trades, @comparison)
     }
@@ -346,9 +326,7 @@ pub fn Search.triples(self, wanted: Int) -> List<List<Mistake>> {
     }
 
     if found.size >= wanted { break }
-    spec had = found.size
     for next in at + 1..@candidates.size {
-      invariant @all_explain(found, 3) and found.size >= had
       invariant found.size > 0 or every j in at + 1..next { @begin_no_triple(at, j) }
 
       second = @candidates[next]

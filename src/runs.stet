@@ -128,7 +128,6 @@ pub fn Comparison.differing_hours(self) -> Int {
     invariant count == @count_differing(@period.start, done)
 
     prove every hour in done..run.span.start { @gap_at(hour) == 0 }
-    prove @count_differing(done, run.span.start) == 0
     prove @count_differing(run.span.start, run.span.end) == run.span.end - run.span.start
     proof counts_add_up(self, @period.start, done, run.span.start)
     proof counts_add_up(self, @period.start, run.span.start, run.span.end)

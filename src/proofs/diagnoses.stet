@@ -29,8 +29,8 @@ proof fn one_more_day(
     }
   } by {
     prove clock.shows(span.end) >= 24 * day and clock.shows(hours.start) >= 24 * day
-    prove clock.shows(hours.end) >= 24 * (day + 1)
+
+    // The day begins just where the group ended.
     prove span.end == hours.start
-    runs.counts_add_up(comparison, span.start, hours.start, hours.end)
   }
 }

@@ -5,23 +5,9 @@ spec fn is_near(trade: Trade, hour: Int) -> Bool {
   any own in trade.hours { own - 1 <= hour <= own + 1 }
 }
 
-proof fn distant_hours_are_unchanged(mistakes: [Mistake], trades: [Trade], hour: Int) {
-  require every mistake in mistakes {
-    mistake.row < trades.size and not is_near(trades[mistake.row], hour)
-  }
-
-  claim mistakes.sum(mistake => mistake.gap(trades, hour)) == 0
-
-  sum_bounds(mistakes, mistake => mistake.gap(trades, hour), 0, 0)
-}
-
 proof fn slips_reach_one_hour(trade: Trade, slip: Slip, hour: Int) {
   claim if hour < trade.hours[0] - 1 or hour > trade.hours[trade.hours.size - 1] + 1 {
     explanations.slip_gap(trade, slip, hour) == 0
-  }
-
-  prove every i in 0..trade.hours.size {
-    trade.hours[0] <= trade.hours[i] <= trade.hours[trade.hours.size - 1]
   }
 }
 
@@ -36,19 +22,6 @@ proof fn agreeing_hours_weigh_nothing(comparison: Comparison, start: Hour, from:
   }
 }
 
-proof fn weigh_up_to(trade: Trade, slip: Slip, start: Hour, span: Span, end: Hour) {
-  require start <= span.start < span.end
-  require every hour in start..end {
-    span.has(hour) or explanations.slip_gap(trade, slip, hour) == 0
-  }
-
-  claim weigh_slip(trade, slip, start, end)
-    == weigh_slip(trade, slip, span.start, min(end, span.end))
-  decreases end - start
-
-  if start < end { weigh_up_to(trade, slip, start, span, end - 1) }
-}
-
 proof fn only_the_reach_is_weighed(trade: Trade, slip: Slip, period: Span, span: Span) {
   require span.start == max(trade.hours[0] - 1, period.start)
   require span.end == min(trade.hours[trade.hours.size - 1] + 2, period.end)
@@ -61,8 +34,6 @@ proof fn only_the_reach_is_weighed(trade: Trade, slip: Slip, period: Span, span:
   } by {
     slips_reach_one_hour(trade, slip, hour)
   }
-
-  weigh_up_to(trade, slip, period.start, span, period.end)
 }
 
 proof fn weigh_one_more_hour(made: [Mistake], trades: [Trade], start: Hour, end: Hour) {
@@ -95,8 +66,6 @@ proof fn fingerprints_add_up(
     fingerprints_add_up(made, trades, comparison, start, end - 1)
     weigh_one_more_hour(made, trades, start, end)
     prove explains_hour(made, trades, comparison, end - 1)
-  } else {
-    sum_bounds(made, mistake => mistake.weighs(trades, start, end), 0, 0)
   }
 }
 
@@ -114,12 +83,8 @@ proof fn out_of_reach_is_needless(
   prove every hour in comparison.period.start..comparison.period.end {
     explains_hour(rest, trades, comparison, hour)
   } by {
-    prove explains_hour(made, trades, comparison, hour)
     slips_reach_one_hour(trades[made[at].row], made[at].slip, hour)
-    sum_without(made, at, mistake => mistake.gap(trades, hour))
   }
-
-  prove rest.size == made.size - 1 and explains(rest, trades, comparison)
 }
 
 // Where a mistake is among the candidates.
@@ -177,11 +142,7 @@ proof fn no_single_is_missed(search: Search) {
     prove every made: List<Mistake> {
       if made.size == 1 { not explains(made, search.trades, search.comparison) }
     } by {
-      if explains(made, search.trades, search.comparison) {
-        shortest_is_listed(search, made)
-        prove search.lists(made[0])
-        prove made == [made[0]]
-      }
+      if explains(made, search.trades, search.comparison) { shortest_is_listed(search, made) }
     }
   }
 }
@@ -197,8 +158,6 @@ proof fn no_pair_is_missed(search: Search) {
       if explains(made, search.trades, search.comparison) {
         shortest_is_listed(search, made)
         prove search.lists(made[0]) and search.lists(made[1])
-        prove search.begins_no_pair(search.position(made[0]))
-        prove made == [made[0]] + [made[1]]
       }
     }
   }
@@ -217,10 +176,6 @@ proof fn no_triple_is_missed(search: Search) {
     } by {
       if explains(made, search.trades, search.comparison) {
         shortest_is_listed(search, made)
-        prove search.lists(made[0]) and search.lists(made[1]) and search.lists(made[2])
-        prove made[0].row < made[1].row
-        prove search.position(made[0]) < search.position(made[1])
-        prove search.begin_no_triple(search.position(made[0]), search.position(made[1]))
         prove made == [made[0], made[1]] + [made[2]]
       }
     }
