@@ -1,6 +1,6 @@
 # Power Delivery Hour Reconciler
 
-`powerhours` expands electricity trades into delivery hours, including the short and long days at clock changes. It nets them, compares the net with each counterparty's schedule, and says when a shifted hour or one omitted trade explains the differences.
+`powerhours` expands electricity trades into delivery hours, including the short and long days at clock changes. It nets them, compares the net with each counterparty's schedule, and says when a shifted hour or one omitted trade explains the differences. Its `explain` command looks for up to three mistakes at once.
 
 ## Running it
 
@@ -29,6 +29,7 @@ Each line of a table is a run: consecutive hours in which theirs minus ours is t
 | Command | What it prints |
 |-|-|
 | `check TRADES SCHEDULES...` | The report above. It compares every hour, or with `--period` just one quarter, month, day or hour |
+| `explain TRADES SCHEDULES...` | The mistakes that would explain each schedule, as described below. It takes `--period` too |
 | `hours TRADES` | Each trade's quantity in each of its hours, as CSV |
 | `net TRADES` | The hourly net with each counterparty, in the form of a schedule |
 | `position TRADES` | The hourly net of all trades |
@@ -36,6 +37,27 @@ Each line of a table is a run: consecutive hours in which theirs minus ours is t
 With `--period`, an explanation speaks only of the compared hours. Hours outside it never rule one out, as schedules are often sent a day at a time, and one day's mistake needn't be in the next. So if only the period's first hour is missing, a base trade may be named as late, even though the schedule has it on time outside the period.
 
 Every command needs `--clock`, and `--peak` if a trade is peak or offpeak. The exit code is 0 if all is well, 1 if a schedule differs, and 2 if the input is refused.
+
+## Explaining several mistakes
+
+`explain` prints `check`'s first line for each counterparty. If a schedule differs, it then names the fewest mistakes that turn our net into that schedule in every compared hour:
+
+```
+Nordkraft: the schedule differs in 25 hours
+  Explained by 2 mistakes: they have left out trade D1; they have trade H1 twice.
+Stadtwerke: the schedule differs in 337 hours
+  No explanation fits all of these hours.
+  2027-10-01 to 2027-10-14: differs in 336 hours
+    Explained by 1 mistake: they have left out trade M1.
+  2027-10-20: differs in 1 hour
+    No explanation fits all of these hours.
+```
+
+A mistake is one of our trades that they have left out, booked twice, put on the wrong side, or put one hour early or late. A shifted stretch or a move that `check` names counts as one mistake too, but never combines with others. Three lines are printed at most, and then `Others fit too.` if more fit. If none fits, each day that differs is tried by itself, unless `--period` is a day or an hour.
+
+- **An explanation has at most three mistakes,** each about a different trade. Four or more aren't looked for, though they may show up day by day.
+- **An explanation may fit by coincidence.** It says what would give their schedule, and not what they did. That's likelier with round quantities, many trades in an hour, or few compared hours.
+- **A trade that only they have booked is never named.** It gets no explanation, or one that blames our trades by coincidence.
 
 ## The files
 
@@ -75,6 +97,14 @@ A period is `2027-Q4`, `2027-10`, `2027-10-31` or an hour. An hour is named by i
 - Hours are named as moved exactly when moving all that's due in them by an hour turns our net into their schedule in every compared hour, and no stretch is named as shifted the same way. The named hours begin and end with a delivery, and lie within `--period` both before and after the move.
 - If the report is written, every file of schedules has been read, and the exit code is 0 if every schedule agrees, and otherwise 1.
 
+**Proved** of `explain`, for any trades, schedule and period, from where it's handed one counterparty's trades and comparison up to where the report is put into words:
+- Each line is one, two or three mistakes about different trades, which turn our net into their schedule in every compared hour. Or else it's a stretch or a move that `check` names for those hours.
+- If any such explanation fits, there's a line, and no line has more mistakes than it does.
+- Days are listed exactly when none fits and the period is longer than 25 hours. Each day under a heading differs, and the two rules above hold for its lines with that day as the period.
+- The headings are in order and share no day. Each differing hour is on one heading's days, and a heading's count is the number of hours that differ on its days.
+
+`explain` also shares what's proved above of who is reported, what's compared, and the exit code.
+
 The proofs are about calls that finish. They don't rule out a panic or an endless loop.
 
 **Checked on every call:** a date or time from glibc's `strptime` and `timegm` is only used if it writes back as the same text. The C code runs in a sandbox. An overflow would stop the program, and never give a wrong number.
@@ -84,10 +114,13 @@ The proofs are about calls that finish. They don't rule out a panic or an endles
 - that the German table is refused if rows are dropped from its middle
 - that every row of every file is taken in, that valid rows are accepted, and the other refusals in NOTES.md
 - that what's in the files and `--period` reach the comparison, and that no explanation is listed twice
+- that `explain` is handed the right counterparty's trades, which of several explanations it prints and in what order, when it adds `Others fit too.`, and that days with the same lines always share a heading
 - that the limit of 10^18 kWh prevents overflow
 - that a refusal or lost output stops the command, with its own exit code
 - all that's printed, including a run's totals and how `net` groups the trades
 
-test/reference.py compares all that the four commands print with an independent model, with and without `--period`. It uses a book of 10,000 trades (300 for `hours`), and 3,000 small ones with random mistakes around the short day, the long day and an ordinary one.
+test/reference.py compares all that the five commands print with an independent model, with and without `--period`. For all but `explain`, it uses a book of 10,000 trades (300 for `hours`), and 3,000 small ones with random mistakes around the short day, the long day and an ordinary one. For `explain`, it uses 900 small books with up to five mistakes each, and the model tries every set of one, two and three.
 
 Checking 200,000 trades against three years of schedules for four counterparties took 1.3 seconds and 61 MB.
+
+`explain` takes one or two seconds on a quarter with 2,000 trades for one counterparty, up to 100 of them in any hour, even if they're alike or nothing fits. test/explain_speed.py holds it to ten. When nothing fits, the time grows with the square of a counterparty's trades in the compared hours: 10,000 over three years took 36 seconds. `--period` cuts that down.
