@@ -1,12 +1,12 @@
 # Notes
 
 ## Open questions about the spec
-None.
+- Should a block be allowed to start or end at a plain `02:00` on a clock-change day? The ticket for blocks allows any whole hour, but rule 3 refuses a repeated hour with no mark, and a skipped hour. Rule 3 is kept, for the end as well as the start. In autumn, `00:00-02:00` could be two hours or three, so it needs a mark, as in `00:00-02:00A`. In spring it's refused too, and `00:00-03:00` gives those two hours.
 
 ## Rules that must always hold
 1. A trade's hourly quantities add up exactly to its total, in whole kilowatt-hours.
 2. A day has 23 delivery hours when the clocks go forward, 25 when they go back, and otherwise 24.
-3. An hour is never guessed. A repeated hour with no mark is refused, and so is a skipped hour or a day that the clock table doesn't cover.
+3. An hour is never guessed. A repeated hour with no mark is refused, and so is a skipped hour or a day that the clock table doesn't cover. That goes for a block's start and end too.
 4. In each hour, our net with a counterparty is what we buy from them less what we sell to them.
 5. Every hour in which a schedule disagrees is reported once, and no other hour is.
 6. An explanation is only given if it accounts for every difference exactly.
@@ -15,12 +15,15 @@ None.
 9. Making the mistakes of any line that `explain` prints, in our trades, gives exactly their schedule in every hour that the line speaks of: all compared hours, or its heading's days.
 10. No explanation with fewer mistakes fits those hours (under a heading, any one of its days), and `explain` never says that none fits when one does.
 11. When `explain` lists days, each differing hour is counted under exactly one heading.
+12. A block trade delivers its whole total, and nothing before its start or from its end on.
 
 ## Other rules
 - Each change in the clock table must be on the hour, move the clock by exactly one hour, and come at least two days after the one before. A row that breaks one of these rules is refused for that, even if it's also more than 366 days after the one before.
 - An option that's given twice is refused.
 - A mark on an hour that isn't repeated is refused.
-- Dates need all their digits, so `2027-1-5` is refused.
+- Dates and times need all their digits, so `2027-1-5` and `2027-01-05 8:00-12:00` are refused.
+- A block is a period within one day, in a trade or as `--period`, but never in a schedule's row. It has every real hour from its start up to its end, which must be later. Both are whole local hours, and may have a mark, so `02:00A-02:00B` is one hour.
+- `24:00` is the end of a block's own day, and takes no mark. The clock table needn't cover the next day, and it doesn't matter if that day's `00:00` is skipped or repeated.
 - A trade is refused if its id was already used, its total is 0, or it has no hours, as with peak load on a Sunday.
 - A trade's earliest hours get its odd kilowatt-hours, one each. A counterparty that rounds another way shows differences of 1 kWh.
 - A public holiday counts as the weekday that it falls on.
@@ -39,7 +42,7 @@ None.
 - `explain` takes `check`'s input, with the same refusals and exit codes, and prints `check`'s first line for each counterparty. One that agrees, or has no schedule, gets nothing more.
 - In `explain`, an explanation is one, two or three mistakes, each about a different trade: left out, twice, on the wrong side, one hour early or one hour late. A shifted stretch or a move is one exactly when `check` names it. It counts as one mistake, and never combines with others.
 - Only the explanations with the fewest mistakes count. Mistakes are ordered by their trade's row and then as listed above, and lines by their first mistake, then their second, then their third. Stretches and moves come last, in `check`'s order. Three lines are printed at most, and then `Others fit too.` if more fit.
-- When none fits, each local day that differs gets the lines that it would get as `--period`, unless `--period` is a day or an hour. Consecutive calendar days with the same lines share a heading, and a day that agrees ends such a group.
+- When none fits, each local day that differs gets the lines that it would get as `--period`, unless `--period` is a day, a block or an hour. Consecutive calendar days with the same lines share a heading, and a day that agrees ends such a group.
 - Each listed day is judged alone. So a move across midnight isn't named under a heading, even one that has both days, and a shifted stretch may drop or double power at midnight, as at any end of `--period`.
 - `explain` takes under ten seconds for a quarter with 2,000 trades for one counterparty, up to 100 of them in any hour, even if they're alike or nothing fits.
 - If the output can't be written, as on a full disk, the exit code is 101. If a pipe is closed, as by `head`, it's 141.
