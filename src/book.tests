@@ -4,12 +4,14 @@ fn hour_count(period: Str, load: Str) -> Int { trades("T,A,buy,{period},{load},1
 
 // The last quarter of 2027 has 66 weekdays, and March has 23, each with 12 peak hours.
 test hour_count {
-  "2027-Q4", "base"          => 2209
-  "2027-Q4", "peak"          => 792
-  "2027-Q4", "offpeak"       => 1417
-  "2027-03", "offpeak"       => 467
-  "2027-10-31", "offpeak"    => 25
-  "2027-10-29 08:00", "peak" => 1
+  "2027-Q4", "base"                   => 2209
+  "2027-Q4", "peak"                   => 792
+  "2027-Q4", "offpeak"                => 1417
+  "2027-03", "offpeak"                => 467
+  "2027-10-31", "offpeak"             => 25
+  "2027-10-29 08:00", "peak"          => 1
+  "2027-10-29 06:00-11:00", "peak"    => 3
+  "2027-10-29 06:00-21:00", "offpeak" => 3
 }
 
 test "peak hours follow the local clock across a change" {

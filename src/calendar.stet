@@ -17,7 +17,13 @@ pub table Mark | letter: Str {
 pub data LocalHour { wall: WallHour, mark: Mark? = none }
 
 // What a trade delivers over. A quarter and a month are the days from `first` up to `end`.
-pub type Period = hour(LocalHour) | days(first: Day, end: Day)
+pub type Period =
+  | hour(LocalHour)
+  | block(start: LocalHour, end: BlockEnd)
+  | days(first: Day, end: Day)
+
+// 24:00 isn't the next day's 00:00, which may be skipped, repeated or outside the clock table.
+pub type BlockEnd = before(LocalHour) | end_of_day
 
 table Layout  | pattern: Str {
   month       | "%Y-%m"
@@ -87,10 +93,22 @@ fn read_months(first_month: Str, count: Int) -> Period? {
   :days(first, last_month.last_day().day_number() + 1)
 }
 
-// Reads a quarter ("2027-Q4"), a month ("2027-10"), a day ("2027-10-31") or an hour.
+// Whether the end is after the start is left to the clock table, as either may have a mark.
+fn read_block(day: Str, start_time: Str, end_time: Str) -> Period? {
+  start = try read_local_hour("{day} {start_time}")
+  if end_time == "24:00" { return :block(start, :end_of_day) }
+  :block(start, :before(try read_local_hour("{day} {end_time}")))
+}
+
+// Reads a quarter ("2027-Q4"), a month ("2027-10"), a day ("2027-10-31"), a block
+// ("2027-10-31 08:00-12:00") or an hour.
 pub fn read_period(text: Str) -> Period? {
   if text.cut_text("-Q") is (year, some(quarter)) {
     return read_months("{year}-{try first_month_of_quarter(quarter)}", 3)
+  }
+
+  if text.cut(' ') is (day, some(times)) and times.cut('-') is (start, some(end)) {
+    return read_block(day, start, end)
   }
 
   if text.has(':') { return :hour(try read_local_hour(text)) }

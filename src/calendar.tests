@@ -63,6 +63,33 @@ test "other mistakes are refused" {
   ) is none
 }
 
+test "a block needs a day, and two whole hours with all their digits" {
+  expect read_period(
+    each(
+      "2027-10-05 08:00-11:30",
+      "2027-10-05 08:30-12:00",
+      "2027-10-05 8:00-12:00",
+      "2027-10-05 08:00-9:00",
+      "2027-10-05 08:00-12:0",
+      "2027-10-05 08-12",
+      "2027-10-05 08:00-",
+      "2027-10-05 -12:00",
+      "2027-10-05 08:00 - 12:00",
+      "2027-10-05  08:00-12:00",
+      "2027-10-05 08:00-12:00-16:00",
+      "2027-10-05 08:00-2027-10-06 12:00",
+      "2027-10-05 24:00-24:00",
+      "2027-10-05 08:00-25:00",
+      "2027-10-05 08:00-24:00A",
+      "2027-10-5 08:00-12:00",
+      "2027-02-29 08:00-12:00",
+      "2027-10 08:00-12:00",
+      "2027-Q4 08:00-12:00",
+      "08:00-12:00",
+    )
+  ) is none
+}
+
 test read_hour_of_day {
   "00:00" => 0
   "23:00" => 23

@@ -1,6 +1,6 @@
 // The supplied table of clock changes, which ties what the clock shows to real hours.
 import csv
-import ./calendar { Day, LocalHour, Mark, Period, WallHour }
+import ./calendar { BlockEnd, Day, LocalHour, Mark, Period, WallHour }
 import ./rows { Refusal }
 
 // A delivery hour, counted from 1970-01-01 00:00 UTC.
@@ -148,6 +148,7 @@ pub table Problem | message: Str {
   skipped         | "doesn't exist, as the clocks go forward"
   unmarked        | "comes twice, as the clocks go back: add A for the first or B for the second"
   not_repeated    | "has a mark, but that hour comes only once"
+  ends_too_soon   | "doesn't end after it starts, and a block can't pass midnight"
 }
 
 // An hour has a mark exactly when the clock shows the same for its neighbor.
@@ -192,6 +193,11 @@ pub fn ClockTable.resolve(self, local: LocalHour) -> Hour {
   if mark is :first { hour } else { hour + 1 }
 }
 
+// A refusal names the hour, which in a block tells the start from the end.
+fn ClockTable.resolve_or_refuse(self, local: LocalHour) -> Hour {
+  @resolve(local) catch problem { fail Refusal { message: "{local.text()} {problem.message}" } }
+}
+
 // Returns the hour as a user writes it, with a mark if it needs one.
 pub fn ClockTable.local(self, hour: Hour) -> LocalHour {
   claim Int(result.wall) == @shows(hour) and result.mark == @mark_for(hour)
@@ -231,18 +237,58 @@ pub fn ClockTable.hours_of(self, day: Day) -> Span {
   @days(day, day + 1) catch _ { panic("the table covers every hour that has been read") }
 }
 
+// A block's start and end are never guessed, just as a single hour isn't.
+fn ClockTable.block(self, start: LocalHour, end: BlockEnd) -> Span {
+  span = Span {
+    start: @resolve_or_refuse(start),
+    end: match end {
+      :before(local) => @resolve_or_refuse(local)
+      :end_of_day => @first_hour_from(calendar.midnight(start.wall.day() + 1))
+    },
+  }
+
+  if span.end <= span.start { fail Problem.ends_too_soon }
+  span
+}
+
+spec fn ClockTable.is_named(self, hour: Int, local: LocalHour) -> Bool {
+  @shows(hour) == Int(local.wall) and @mark_for(hour) == local.mark
+}
+
+// The clock shows this time or a later one as `hour` begins, where A comes before B.
+spec fn ClockTable.has_reached(self, local: LocalHour, hour: Int) -> Bool {
+  @shows(hour) >= Int(local.wall)
+    and not (@shows(hour) == Int(local.wall)
+      and @mark_for(hour) == :first
+      and local.mark == :second)
+}
+
 pub spec fn ClockTable.is_hour_of(self, period: Period, hour: Int) -> Bool {
   match period {
     :days(first, end) => 24 * first <= @shows(hour) < 24 * end
-    :hour(local) => @shows(hour) == Int(local.wall) and @mark_for(hour) == local.mark
+    :hour(local) => @is_named(hour, local)
+    :block(start, end) => @has_reached(start, hour) and match end {
+      :before(local) => not @has_reached(local, hour)
+      :end_of_day => @shows(hour) < 24 * (start.wall.day() + 1)
+    }
   }
 }
 
-// The table covers all of the period. If that's an hour, it exists and has the right mark.
+// The table covers the hour, which exists and has the right mark.
+spec fn ClockTable.knows_hour(self, local: LocalHour) -> Bool {
+  @is_covered(local.wall.day()) and any hour: Hour { @is_named(hour, local) }
+}
+
+// The table covers all of the period and knows each hour that it names, and a block isn't empty.
 pub spec fn ClockTable.knows(self, period: Period) -> Bool {
   match period {
     :days(first, end) => @is_covered(first) and @is_covered(end - 1)
-    :hour(local) => @is_covered(local.wall.day()) and any hour: Hour { @is_hour_of(period, hour) }
+    :hour(local) => @knows_hour(local)
+    :block(start, :end_of_day) => @knows_hour(start)
+    :block(start, :before(end)) => @knows_hour(start)
+      and @knows_hour(end)
+      and (start.wall < end.wall
+        or (start.wall == end.wall and start.mark == :first and end.mark == :second))
   }
 }
 
@@ -261,6 +307,7 @@ fn ClockTable.span(self, period: Period) -> Span {
 
   match period {
     :days(first, end) => @days(first, end)
+    :block(start, end) => @block(start, end)
     :hour(local) => {
       start = @resolve(local)
       Span { start, end: start + 1 }
@@ -280,7 +327,7 @@ pub fn ClockTable.read_hour(self, text: Str) -> Hour {
 
   local = calendar.read_local_hour(text)
     else fail Refusal { message: "\"{text}\" isn't an hour such as 2027-10-31 14:00" }
-  @resolve(local) catch problem { fail Refusal { message: "{text} {problem.message}" } }
+  @resolve_or_refuse(local)
 }
 
 pub fn ClockTable.read_period(self, text: Str) -> Span {
@@ -294,10 +341,11 @@ pub fn ClockTable.read_period(self, text: Str) -> Span {
   }
 
   period = calendar.read_period(text) else fail Refusal {
-    message: "\"{text}\" isn't a period such as 2027-Q4, 2027-10, 2027-10-31 or 2027-10-31 14:00",
+    message: "\"{text}\" isn't a period such as 2027-Q4, 2027-10, 2027-10-31, "
+      + "2027-10-31 08:00-12:00 or 2027-10-31 14:00",
   }
 
-  @span(period) catch problem { fail Refusal { message: "{text} {problem.message}" } }
+  @span(period) catch Problem(problem) { fail Refusal { message: "{text} {problem.message}" } }
 }
 
 data Row { utc: Text, offset: Text }

@@ -56,19 +56,79 @@ test "every hour of a quarter reads back as it's written" {
   }
 }
 
-test "clocks may change at midnight, and be behind UTC" {
-  clock = read("""
-    utc,offset
-    2026-09-06 04:00,-03:00
-    2027-04-04 03:00,-04:00
-    2027-09-05 04:00,-03:00
-    2028-04-02 03:00,-04:00
-    """)
+const chilean_changes = """
+  utc,offset
+  2026-09-06 04:00,-03:00
+  2027-04-04 03:00,-04:00
+  2027-09-05 04:00,-03:00
+  2028-04-02 03:00,-04:00
+  """
 
+test "clocks may change at midnight, and be behind UTC" {
+  clock = read(chilean_changes)
   long_day = clock.read_period("2027-04-03")
   expect long_day.size() == 25 and clock.local(long_day.end - 1).text() == "2027-04-03 23:00B"
   short_day = clock.read_period("2027-09-05")
   expect short_day.size() == 23 and clock.local(short_day.start).text() == "2027-09-05 01:00"
+}
+
+fn times_in(block: Str) -> Text {
+  clock = germany()
+  span = clock.read_period(block)
+  times = List.filled_by(span.size(), i => "{clock.local(span.start + i).text()[11..]}")
+  times.join(" ")
+}
+
+test times_in {
+  "2027-10-05 08:00-12:00"   => "08:00 09:00 10:00 11:00"
+  "2027-10-05 00:00-01:00"   => "00:00"
+  "2027-10-05 23:00-24:00"   => "23:00"
+  "2027-03-28 01:00-05:00"   => "01:00 03:00 04:00"
+  "2027-03-28 01:00-03:00"   => "01:00"
+  "2027-10-31 01:00-04:00"   => "01:00 02:00A 02:00B 03:00"
+  "2027-10-31 01:00-02:00A"  => "01:00"
+  "2027-10-31 01:00-02:00B"  => "01:00 02:00A"
+  "2027-10-31 02:00A-03:00"  => "02:00A 02:00B"
+  "2027-10-31 02:00B-03:00"  => "02:00B"
+  "2027-10-31 02:00A-02:00B" => "02:00A"
+}
+
+test "a block from 00:00 to 24:00 is its day, even the first or the last that's covered" {
+  day = each("2026-10-26", "2027-03-28", "2027-10-31", "2027-12-31", "2028-03-25")
+  expect germany().read_period("{day} 00:00-24:00") == germany().read_period(day)
+}
+
+test "a block may end at 24:00 when the next day's 00:00 is skipped or repeated" {
+  cuban_changes =
+    "utc,offset\n2027-03-14 05:00,-04:00\n2027-11-07 05:00,-05:00\n" + "2028-03-12 05:00,-04:00"
+  (changes, day, size) = each(
+    (chilean_changes, "2027-09-04", 2),
+    (chilean_changes, "2027-04-03", 3),
+    (cuban_changes, "2027-11-06", 2),
+  )
+
+  expect read(changes).read_period("{day} 22:00-24:00").size() == size
+}
+
+test "a block's start and end are never guessed" {
+  (day, times, named, problem) = each(
+    ("2027-10-31", "02:00-05:00", "02:00", Problem.unmarked),
+    ("2027-10-31", "00:00-02:00", "02:00", Problem.unmarked),
+    ("2027-10-31", "02:00A-02:00", "02:00", Problem.unmarked),
+    ("2027-03-28", "02:00-05:00", "02:00", Problem.skipped),
+    ("2027-03-28", "00:00-02:00", "02:00", Problem.skipped),
+    ("2027-10-31", "01:00A-05:00", "01:00A", Problem.not_repeated),
+    ("2027-10-31", "01:00-03:00B", "03:00B", Problem.not_repeated),
+    ("2026-10-25", "08:00-24:00", "08:00", Problem.not_covered),
+    ("2028-03-26", "00:00-01:00", "00:00", Problem.not_covered),
+  )
+
+  expect in_utc("{day} {times}") == "{day} {named} {problem.message}"
+}
+
+test "a block must end after it starts" {
+  times = each("22:00-06:00", "22:00-00:00", "08:00-08:00", "02:00B-02:00A", "02:00A-02:00A")
+  expect in_utc("2027-10-31 {times}") == "2027-10-31 {times} {Problem.ends_too_soon.message}"
 }
 
 test "changes may be just two days apart" {

@@ -174,7 +174,7 @@ pub fn diagnose(trades: [Trade], comparison: Comparison, clock: ClockTable) -> D
   }
 
   verdict = judge(trades, comparison, clock)
-  is_day_or_hour = comparison.period.end <= comparison.period.start + hours_in_longest_day
-  if is_day_or_hour or not verdict.causes.is_empty() { return Diagnosis { verdict, days: [] } }
+  is_within_a_day = comparison.period.end <= comparison.period.start + hours_in_longest_day
+  if is_within_a_day or not verdict.causes.is_empty() { return Diagnosis { verdict, days: [] } }
   Diagnosis { verdict, days: judge_days(trades, comparison, clock) }
 }

@@ -27,7 +27,7 @@ type Command =
   | explain(trades: cli.File, schedules: Files, Check)  // name the mistakes in the schedules
 
 data Check {
-  period: Text?,  // compare only this quarter, month, day or hour
+  period: Text?,  // compare only this quarter, month, day, block or hour
 }
 
 Check is cli.Cli { period as "--period PERIOD" }
