@@ -508,9 +508,10 @@ test "four mistakes are too many, and each day is judged by its own hours" with 
   })
 }
 
-test "days aren't listed for an hour or a day, even the long one" with scenarios {
+test "days aren't listed for an hour, a block or a day, even the long one" with scenarios {
   (period, days) = each(
     ("'2027-10-31 02:00B'", ""),
+    ("'2027-10-31 00:00-24:00'", ""),
     ("2027-10-31", ""),
     ("2027-10", "\n  2027-10-31: differs in 1 hour\n    No explanation fits all of these hours."),
   )
@@ -532,6 +533,126 @@ test "the first and the last day that the clock table covers can be listed" with
         2028-03-25: differs in 1 hour
           No explanation fits all of these hours.
       """)
+  })
+}
+
+test "a block's earliest hours get the odd kilowatt-hours" with scenarios {
+  trades = """
+    B1,Nordkraft,buy,2027-10-05 08:00-12:00,base,4002
+    B2,Nordkraft,sell,2027-12-31 22:00-24:00,base,501
+    B3,Stadtwerke,buy,2027-10-06 00:00-01:00,base,7
+    """
+  with_trades(trades, () => {
+    expect powerhours("hours trades") == CommandResult {
+      stdout: """
+        id,counterparty,hour,kwh
+        B1,Nordkraft,2027-10-05 08:00,1001
+        B1,Nordkraft,2027-10-05 09:00,1001
+        B1,Nordkraft,2027-10-05 10:00,1000
+        B1,Nordkraft,2027-10-05 11:00,1000
+        B2,Nordkraft,2027-12-31 22:00,-251
+        B2,Nordkraft,2027-12-31 23:00,-250
+        B3,Stadtwerke,2027-10-06 00:00,7
+
+        """,
+    }
+  })
+}
+
+test "peak and offpeak pick from a block's hours" with scenarios {
+  trades = """
+    P1,Nordkraft,buy,2027-10-05 06:00-10:00,peak,600
+    O1,Nordkraft,sell,2027-10-05 07:00-21:00,offpeak,101
+    H1,Nordkraft,sell,2027-10-05 09:00,base,100
+    """
+  with_trades(trades, () => {
+    expect powerhours("net trades") == CommandResult {
+      stdout: """
+        counterparty,hour,kwh
+        Nordkraft,2027-10-05 07:00,-51
+        Nordkraft,2027-10-05 08:00,300
+        Nordkraft,2027-10-05 09:00,200
+        Nordkraft,2027-10-05 20:00,-50
+
+        """,
+    }
+  })
+}
+
+test "a block that's left out is one omitted trade" with scenarios {
+  trades = """
+    B1,Nordkraft,buy,2027-10-05 08:00-12:00,base,4000
+    B2,Nordkraft,buy,2027-10-05 10:00-13:00,base,900
+    """
+  with_trades(trades, () => {
+    expect check_against(flat_rows("2027-10-05", 10, 13, 300)) == differences("""
+      Nordkraft: the schedule differs in 4 hours
+        first hour        last hour         hours  our kWh  their kWh  each hour
+        2027-10-05 08:00  2027-10-05 11:00      4     4600        600      -1000
+        Explained by an omitted trade: they have left out trade B1.
+      """)
+  })
+}
+
+test "--period takes a block, and explain then lists no days" with scenarios {
+  trades = """
+    B1,Nordkraft,buy,2027-10-05 16:00-18:00,base,2000
+    B2,Nordkraft,sell,2027-10-05 18:00-22:00,base,1200
+    B3,Stadtwerke,buy,2027-10-05 17:00-19:00,base,800
+    """
+  schedule = """
+    {flat_rows("2027-10-05", 16, 18, 2000)}
+    {flat_rows("2027-10-05", 18, 20, 300)}
+    Stadtwerke,2027-10-05 17:00,400
+    Stadtwerke,2027-10-05 18:00,417
+    Stadtwerke,2027-10-05 20:00,9
+    """
+  with_trades(trades, () => {
+    expect explain_against(schedule, "--period '2027-10-05 16:00-20:00'") == differences("""
+      Nordkraft: the schedule differs in 4 hours
+        Explained by 2 mistakes: they have trade B1 twice; they have trade B2 on the wrong side.
+      Stadtwerke: the schedule differs in 1 hour
+        No explanation fits all of these hours.
+      """)
+  })
+}
+
+test "a block that can't be delivered as written is refused" with scenarios {
+  (product, complaint) = each(
+    (
+      "2027-10-05 22:00-06:00,base",
+      "2027-10-05 22:00-06:00 doesn't end after it starts, and a block can't pass midnight",
+    ),
+    (
+      "2027-10-05 08:00-11:30,base",
+      "\"2027-10-05 08:00-11:30\" isn't a period such as 2027-Q4, 2027-10, 2027-10-31, "
+        + "2027-10-31 08:00-12:00 or 2027-10-31 14:00",
+    ),
+    ("2027-10-05 20:00-24:00,peak", "2027-10-05 20:00-24:00 has no peak hours"),
+    ("2027-03-28 02:00-03:00,base", "2027-03-28 02:00 doesn't exist, as the clocks go forward"),
+  )
+
+  trades = "B1,Nordkraft,buy,2027-10-05 08:00-12:00,base,4000\nB2,Nordkraft,buy,{product},8000"
+  with_trades(trades, () => {
+    expect powerhours("hours trades") == refusal("trades: line 3: {complaint}")
+    expect powerhours("position trades") == refusal("trades: line 3: {complaint}")
+  })
+}
+
+test "--period refuses a block that ends at a repeated hour with no mark" with scenarios {
+  with_trades("", () => {
+    expect explain_against("", "--period '2027-10-31 00:00-02:00'") == refusal(
+      "--period: 2027-10-31 02:00 comes twice, as the clocks go back: "
+        + "add A for the first or B for the second"
+    )
+  })
+}
+
+test "a schedule's row can't be a block, even of one hour" with scenarios {
+  block = each("2027-10-05 08:00-10:00", "2027-10-05 08:00-09:00")
+  with_trades("B1,Nordkraft,buy,{block},base,2000", () => {
+    expect check_against("Nordkraft,{block},1000")
+      == refusal("schedule: line 2: \"{block}\" isn't an hour such as 2027-10-31 14:00")
   })
 }
 
