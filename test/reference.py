@@ -26,9 +26,13 @@ def write(name, header, rows):
         file.writelines(line + "\n" for line in [header, *rows])
 
 
-def run(*arguments):
+def call(*arguments):
     command = [os.environ["PROGRAM"], *arguments, "--clock", "clock.csv", "--peak", "peak.csv"]
-    result = subprocess.run(command, capture_output=True, text=True)
+    return subprocess.run(command, capture_output=True, text=True)
+
+
+def run(*arguments):
+    result = call(*arguments)
     assert result.stderr == "", result.stderr
     return result.returncode, result.stdout.splitlines()
 
@@ -51,21 +55,40 @@ for hour, text in label.items():
     if uses[text] == 2:
         label[hour] = text + ("A" if local[hour].tm_isdst else "B")
 
-# products[kind][period, load] lists the hours of everything that can be traded from 2027 to 2029.
+
+def loads_of(hour):
+    now = local[hour]
+    return ["base", "peak" if now.tm_wday < 5 and 8 <= now.tm_hour < 20 else "offpeak"]
+
+
+# products[kind][period, load] lists the hours of each quarter, month, day and hour in 2027 to 2029.
 products = [collections.defaultdict(list) for _ in range(4)]
 for hour, now in local.items():
     if 2027 <= now.tm_year <= 2029:
         quarter = f"{now.tm_year}-Q{(now.tm_mon + 2) // 3}"
-        is_peak = now.tm_wday < 5 and 8 <= now.tm_hour < 20
         for kind, period in enumerate([quarter, label[hour][:7], label[hour][:10], label[hour]]):
-            for load in ["base", "peak" if is_peak else "offpeak"]:
+            for load in loads_of(hour):
                 products[kind][period, load].append(hour)
+
+# The short day, an ordinary one and the long day.
+DAYS = ["2027-03-28", "2027-06-01", "2027-10-31"]
+
+# blocks[period, load] does the same for those days' blocks. Each runs from one of the day's hours,
+# as it's written, up to a later one or 24:00.
+blocks = collections.defaultdict(list)
+for day in DAYS:
+    hours = products[2][day, "base"]
+    times = [label[hour][11:] for hour in hours] + ["24:00"]
+    for start, end in itertools.combinations(range(len(times)), 2):
+        for hour in hours[start:end]:
+            for load in loads_of(hour):
+                blocks[f"{day} {times[start]}-{times[end]}", load].append(hour)
 
 Trade = collections.namedtuple("Trade", "id name sign period load total")
 
 
 def hours_of(period, load="base"):
-    return next(kind[period, load] for kind in products if (period, load) in kind)
+    return next(kind[period, load] for kind in [*products, blocks] if (period, load) in kind)
 
 
 def deliveries(trade):
@@ -496,8 +519,63 @@ def test_several_mistakes(day):
     expect_explain(trades, nets, nets)
 
 
+def test_every_block():
+    trades = [
+        Trade(f"T{number}", "C", random.choice([1, -1]), *product, random.randint(1, 10**4))
+        for number, product in enumerate(blocks)
+    ]
+    expect_hours(trades)
+    expect_net_and_position(write_trades(trades))
+
+
+def test_other_blocks_are_refused(day):
+    times = ["00:00", "01:00", "01:00A", "02:00", "02:00A", "02:00B", "03:00", "23:00", "24:00"]
+    for start, end in itertools.product(times, times):
+        period = f"{day} {start}-{end}"
+        if (period, "base") not in blocks:
+            row = f"T,C,buy,{period},base,9"
+            write("trades.csv", "id,counterparty,side,period,load,kwh", [row])
+            result = call("hours", "trades.csv")
+            assert (result.returncode, result.stdout) == (2, ""), period
+            assert "trades.csv: line 2: " in result.stderr, period
+
+
+def test_mistakes_in_blocks(day):
+    """Each counterparty has a few blocks that may overlap, and makes up to five mistakes."""
+    hours, trades = hours_of(day), []
+    choices = [(period, load) for period, load in blocks if period.startswith(day)]
+    for number in range(100):
+        for period, load in random.choices(choices, k=1 + number % 6):
+            size = len(hours_of(period, load))
+            total = random.choice([size, 2 * size, random.randint(1, 9 * size)])
+            sign = random.choice([1, -1])
+            trades.append(Trade(f"T{len(trades)}", f"C{number}", sign, period, load, total))
+    random.shuffle(trades)
+    nets = write_trades(trades)
+
+    schedules = {name: net.copy() for name, net in nets.items()}
+    for name, schedule in schedules.items():
+        own_trades = [trade for trade in trades if trade.name == name]
+        for trade in random.sample(own_trades, min(len(own_trades), random.randint(0, 4))):
+            schedule.update(change_from(trade, *random.choice(MISTAKES)[1:]))
+        if random.random() < 0.3:
+            make_mistake(schedule, own_trades, hours)
+
+    periods = [f"{day} {times}" for times in ["00:00-24:00", "01:00-04:00", "07:00-21:00"]]
+    printed = "".join(expect_explain(trades, nets, schedules, each) for each in [None, *periods])
+    for outcome in [
+        "agrees", "left out", "twice", "wrong side", "one hour early", "one hour late",
+        "everything one hour", "by 2 mistakes", "by 3 mistakes", NOTHING_FITS,
+    ]:
+        assert outcome in printed, (day, outcome)
+
+
 test_large_book()
-for day in ["2027-03-28", "2027-06-01", "2027-10-31"]:
+for day in DAYS:
     test_small_books(day)
-for day in ["2027-03-28", "2027-06-01", "2027-10-31"]:
+for day in DAYS:
     test_several_mistakes(day)
+test_every_block()
+for day in DAYS:
+    test_other_blocks_are_refused(day)
+    test_mistakes_in_blocks(day)
