@@ -68,6 +68,11 @@ def even_trades(periods, load="base"):
     ]
 
 
+def even_block(day, start, size):
+    period = f"{day} {start:02}:00-{start + size:02}:00"
+    return period, "base", 2 * random.randint(1, 10**9) * size
+
+
 one_day = hours[24:44] * 100
 books = {
     "one day": even_trades(one_day),
@@ -78,6 +83,8 @@ books = {
         + even_trades(random.sample(hours, 1802)),
     "alike hours": [(hour, "base", 2) for hour in one_day],
     "alike quarters": [("2027-Q3", "base", 4416)] * 99 + [(h, "base", 2) for h in hours[:1901]],
+    "blocks": [even_block(days[n % 92], n % 13, random.randint(2, 12)) for n in range(2000)],
+    "blocks in two days": [even_block(days[n // 1000], n % 10 * 2, 2) for n in range(2000)],
 }
 
 for title, book in books.items():
