@@ -1,6 +1,6 @@
 // Reads the file of trades.
 import csv
-import ./calendar { Period }
+import ./calendar { BlockEnd, LocalHour, Period }
 import ./clock_table { ClockTable, Hour }
 import ./peak { PeakHours }
 import ./rows { Refusal }
@@ -37,6 +37,36 @@ pub proof fn peak_and_offpeak_split_base(
   spec in_offpeak = is_delivered(hour, period, :offpeak, clock, peak_hours)
   claim in_base == clock.is_hour_of(period, hour)
   claim in_base == (in_peak or in_offpeak) and not (in_peak and in_offpeak)
+}
+
+// Whatever its load, a block trade delivers nothing before its start, or from its end on.
+pub proof fn block_keeps_to_its_hours(
+  trade: Trade,
+  start: LocalHour,
+  end: BlockEnd,
+  load: Load,
+  clock: ClockTable,
+  peak_hours: PeakHours?,
+  edge: Hour,
+  hour: Hour,
+) {
+  require every each in trade.hours {
+    is_delivered(each, :block(start, end), load, clock, peak_hours)
+  }
+
+  claim if clock.is_named(edge, start) and hour < edge { trade.delivers(hour) == 0 }
+  claim if end is :before(local) and clock.is_named(edge, local) and hour >= edge {
+    trade.delivers(hour) == 0
+  }
+
+  claim if end is :end_of_day and clock.shows(hour) >= 24 * (start.wall.day() + 1) {
+    trade.delivers(hour) == 0
+  }
+
+  if clock.is_named(edge, start) { clock_table.reached_from(clock, start, edge) }
+  if end is :before(local) and clock.is_named(edge, local) {
+    clock_table.reached_from(clock, local, edge)
+  }
 }
 
 fn delivery_hours(period: Str, load: Load, clock: ClockTable, peak_hours: PeakHours?) -> Hours {

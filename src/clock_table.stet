@@ -237,30 +237,28 @@ pub fn ClockTable.hours_of(self, day: Day) -> Span {
   @days(day, day + 1) catch _ { panic("the table covers every hour that has been read") }
 }
 
-// A block's start and end are never guessed, just as a single hour isn't.
-fn ClockTable.block(self, start: LocalHour, end: BlockEnd) -> Span {
-  span = Span {
-    start: @resolve_or_refuse(start),
-    end: match end {
-      :before(local) => @resolve_or_refuse(local)
-      :end_of_day => @first_hour_from(calendar.midnight(start.wall.day() + 1))
-    },
-  }
-
-  if span.end <= span.start { fail Problem.ends_too_soon }
-  span
-}
-
-spec fn ClockTable.is_named(self, hour: Int, local: LocalHour) -> Bool {
+pub spec fn ClockTable.is_named(self, hour: Int, local: LocalHour) -> Bool {
   @shows(hour) == Int(local.wall) and @mark_for(hour) == local.mark
 }
 
 // The clock shows this time or a later one as `hour` begins, where A comes before B.
-spec fn ClockTable.has_reached(self, local: LocalHour, hour: Int) -> Bool {
+pub spec fn ClockTable.has_reached(self, local: LocalHour, hour: Int) -> Bool {
   @shows(hour) >= Int(local.wall)
     and not (@shows(hour) == Int(local.wall)
       and @mark_for(hour) == :first
       and local.mark == :second)
+}
+
+// Every hour from the named one on has reached it, and no earlier hour has.
+pub proof fn reached_from(clock: ClockTable, local: LocalHour, named: Hour) {
+  require clock.is_named(named, local)
+  claim every hour: Int { clock.has_reached(local, hour) == (hour >= named) } by {
+    if hour >= named {
+      never_runs_backward(clock, named, hour)
+    } else {
+      never_runs_backward(clock, hour, named)
+    }
+  }
 }
 
 pub spec fn ClockTable.is_hour_of(self, period: Period, hour: Int) -> Bool {
@@ -290,6 +288,39 @@ pub spec fn ClockTable.knows(self, period: Period) -> Bool {
       and (start.wall < end.wall
         or (start.wall == end.wall and start.mark == :first and end.mark == :second))
   }
+}
+
+// A block's start and end are never guessed, just as a single hour isn't.
+fn ClockTable.block(self, start: LocalHour, end: BlockEnd) -> Span {
+  claim succeeds == @knows(:block(start, end))
+  claim if succeeds {
+    every hour: Hour { result.has(hour) == @is_hour_of(:block(start, end), hour) }
+  }
+
+  // A time with no mark is only accepted if the clock shows it just once.
+  claim if succeeds and start.mark is none {
+    every hour: Int { (@shows(hour) == Int(start.wall)) == (hour == result.start) }
+  }
+
+  claim if succeeds and end is :before(local) and local.mark is none {
+    every hour: Int { (@shows(hour) == Int(local.wall)) == (hour == result.end) }
+  }
+
+  span = Span {
+    start: @resolve_or_refuse(start),
+    end: match end {
+      :before(local) => @resolve_or_refuse(local)
+      :end_of_day => @first_hour_from(calendar.midnight(start.wall.day() + 1))
+    },
+  }
+
+  proof reached_from(self, start, span.start)
+  if end is :before(local) {
+    proof reached_from(self, local, span.end)
+  }
+
+  if span.end <= span.start { fail Problem.ends_too_soon }
+  span
 }
 
 fn ClockTable.span(self, period: Period) -> Span {
