@@ -178,6 +178,8 @@ pub fn ClockTable.resolve(self, local: LocalHour) -> Hour {
   if @wall(hour) != local.wall { fail Problem.skipped }
 
   is_repeated = @wall(hour + 1) == local.wall
+
+  // Only this hour and the next can show that time.
   prove every other: Int {
     if other >= hour + 2 { @shows(other) > @shows(hour) }
   } by {

@@ -130,14 +130,11 @@ pub fn Comparison.differing_hours(self) -> Int {
     prove every hour in done..run.span.start { @gap_at(hour) == 0 }
     prove @count_differing(run.span.start, run.span.end) == run.span.end - run.span.start
     proof counts_add_up(self, @period.start, done, run.span.start)
-    proof counts_add_up(self, @period.start, run.span.start, run.span.end)
     count += run.span.size()
     spec done = run.span.end
   }
 
   prove every hour in done..@period.end { @gap_at(hour) == 0 }
-  prove @count_differing(done, max(done, @period.end)) == 0
-  proof counts_add_up(self, @period.start, done, max(done, @period.end))
   count
 }
 

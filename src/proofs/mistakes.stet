@@ -32,6 +32,7 @@ proof fn only_the_reach_is_weighed(trade: Trade, slip: Slip, period: Span, span:
   prove every hour in period.start..period.end {
     span.has(hour) or explanations.slip_gap(trade, slip, hour) == 0
   } by {
+    // No slip changes anything more than an hour away from the trade.
     slips_reach_one_hour(trade, slip, hour)
   }
 }
