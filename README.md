@@ -28,7 +28,7 @@ Each line of a table is a run: consecutive hours in which theirs minus ours is t
 
 | Command | What it prints |
 |-|-|
-| `check TRADES SCHEDULES...` | The report above. It compares every hour, or with `--period` just one quarter, month, day or hour |
+| `check TRADES SCHEDULES...` | The report above. It compares every hour, or with `--period` just one quarter, month, day, block or hour |
 | `explain TRADES SCHEDULES...` | The mistakes that would explain each schedule, as described below. It takes `--period` too |
 | `hours TRADES` | Each trade's quantity in each of its hours, as CSV |
 | `net TRADES` | The hourly net with each counterparty, in the form of a schedule |
@@ -53,7 +53,7 @@ Stadtwerke: the schedule differs in 337 hours
     No explanation fits all of these hours.
 ```
 
-A mistake is one of our trades that they have left out, booked twice, put on the wrong side, or put one hour early or late. A shifted stretch or a move that `check` names counts as one mistake too, but never combines with others. Three lines are printed at most, and then `Others fit too.` if more fit. If none fits, each day that differs is tried by itself, unless `--period` is a day or an hour.
+A mistake is one of our trades that they have left out, booked twice, put on the wrong side, or put one hour early or late. A shifted stretch or a move that `check` names counts as one mistake too, but never combines with others. Three lines are printed at most, and then `Others fit too.` if more fit. If none fits, each day that differs is tried by itself, unless `--period` is a day, a block or an hour.
 
 - **An explanation has at most three mistakes,** each about a different trade. Four or more aren't looked for, though they may show up day by day.
 - **An explanation may fit by coincidence.** It says what would give their schedule, and not what they did. That's likelier with round quantities, many trades in an hour, or few compared hours.
@@ -72,15 +72,25 @@ All are CSV in UTF-8, with commas and a header. example/ has one of each.
 
 Each clock change must come at most 366 days (8,784 hours) after the one above it, by `utc`. Otherwise rows may be missing, so every command refuses the table and names the later row's line, even if nothing is delivered in the gap. A true pause in summer time of more than 366 days looks the same, and is refused too.
 
-A period is `2027-Q4`, `2027-10`, `2027-10-31` or an hour. An hour is named by its local start, as in `2027-10-31 14:00`. When the clocks go back, `02:00A` is the first of the repeated hours and `02:00B` the second, and a plain `02:00` is refused.
+A period is `2027-Q4`, `2027-10`, `2027-10-31`, a block or an hour. An hour is named by its local start, as in `2027-10-31 14:00`. When the clocks go back, `02:00A` is the first of the repeated hours and `02:00B` the second, and a plain `02:00` is refused.
+
+A block is a day, a space, and a start and an end with a hyphen between them. This is one trade, of 1,000 kWh in each of the hours that begin at 08:00, 09:00, 10:00 and 11:00:
+
+    B1,Nordkraft,buy,2027-10-05 08:00-12:00,base,4000
+
+- The times are whole local hours. The end must be after the start, and may be `24:00`, so `22:00-06:00` has to be two trades.
+- `--period` takes a block too, as in `--period '2027-10-05 08:00-12:00'`. A schedule's row doesn't.
+- A block across a clock change has the hours that really pass: `00:00-06:00` has five in spring, and seven in autumn.
+- On those two days, a block can't start or end at a plain `02:00`. In autumn, add the mark, as in `00:00-02:00A` or `02:00B-06:00`. In spring there's no such time, so write `03:00`.
 
 ## How sure it is
 
 **Proved** of the clock table, once its rows have been read as changes: no table is ever used in which two neighboring changes are more than 366 days apart.
 
-**Proved** of hours, for any clock table and peak hours, once a text has been read as its dates or its hour:
+**Proved** of hours, for any clock table and peak hours, once a text has been read as its dates and times:
 - A day, month or quarter has exactly the hours in which the table puts the clock on those dates, and a day has from 23 to 25.
-- A period is accepted exactly when its days lie between the table's first and last change and, if it's an hour, it exists and has the right mark. So a repeated hour with no mark is refused, and so is a skipped hour.
+- A block has exactly the hours from its start up to its end, and a block trade delivers nothing before its start or from its end on.
+- A period is accepted exactly when its days lie between the table's first and last change, each hour that it names exists and has the right mark, and, if it's a block, it ends after it starts. So a repeated hour with no mark is refused, and so is a skipped hour, even as a block's start or end.
 - A base trade gets all of its period's hours. A peak trade gets those whose local weekday and hour are in a row of the peak hours, and an offpeak trade gets the rest.
 - A trade's hourly quantities add up exactly to its total, and each is less than 1 kWh from an even share.
 
@@ -110,7 +120,7 @@ The proofs are about calls that finish. They don't rule out a panic or an endles
 **Checked on every call:** a date or time from glibc's `strptime` and `timegm` is only used if it writes back as the same text. The C code runs in a sandbox. An overflow would stop the program, and never give a wrong number.
 
 **Only tested:**
-- reading CSV, the clock table and the peak hours, and which dates a day, month or quarter stands for
+- reading CSV, the clock table and the peak hours, and which dates and times a period's text stands for
 - that the German table is refused if rows are dropped from its middle
 - that every row of every file is taken in, that valid rows are accepted, and the other refusals in NOTES.md
 - that what's in the files and `--period` reach the comparison, and that no explanation is listed twice
@@ -119,7 +129,7 @@ The proofs are about calls that finish. They don't rule out a panic or an endles
 - that a refusal or lost output stops the command, with its own exit code
 - all that's printed, including a run's totals and how `net` groups the trades
 
-test/reference.py compares all that the five commands print with an independent model, with and without `--period`. For all but `explain`, it uses a book of 10,000 trades (300 for `hours`), and 3,000 small ones with random mistakes around the short day, the long day and an ordinary one. For `explain`, it uses 900 small books with up to five mistakes each, and the model tries every set of one, two and three.
+test/reference.py compares all that the five commands print with an independent model, with and without `--period`. For all but `explain`, it uses a book of 10,000 trades (300 for `hours`), and 3,000 small ones with random mistakes around the short day, the long day and an ordinary one. For `explain`, it uses 900 small books with up to five mistakes each, and the model tries every set of one, two and three. It also expands every block of those three days, and runs `check` and `explain` on 300 small books of blocks.
 
 Checking 200,000 trades against three years of schedules for four counterparties took 1.3 seconds and 61 MB.
 
