@@ -85,37 +85,36 @@ A block is a day, a space, and a start and an end with a hyphen between them. Th
 
 ## How sure it is
 
-**Proved** of the clock table, once its rows have been read as changes: no table is ever used in which two neighboring changes are more than 366 days apart.
+The proofs start once a file's text has been read as rows, dates and times, and stop before the answer is put into words. Reading and printing are only tested. The proofs take the clock table as true, and don't rule out a crash or an endless loop.
 
-**Proved** of hours, for any clock table and peak hours, once a text has been read as its dates and times:
-- A day, month or quarter has exactly the hours in which the table puts the clock on those dates, and a day has from 23 to 25.
-- A block has exactly the hours from its start up to its end, and a block trade delivers nothing before its start or from its end on.
-- A period is accepted exactly when its days lie between the table's first and last change, each hour that it names exists and has the right mark, and, if it's a block, it ends after it starts. So a repeated hour with no mark is refused, and so is a skipped hour, even as a block's start or end.
+**Proved** of hours:
+- A clock table is never used if two neighboring changes are more than 366 days apart.
+- A day, month or quarter has exactly the hours that the clock table gives those dates. A day has from 23 to 25.
+- A block has exactly the hours from its start up to its end, and a block trade delivers nothing outside them.
+- A repeated hour with no mark is refused, even as a block's start or end. So is a skipped hour, a mark on an hour that isn't repeated, a day that the clock table doesn't cover, and a block that doesn't end after it starts. Any other period is accepted.
 - A base trade gets all of its period's hours. A peak trade gets those whose local weekday and hour are in a row of the peak hours, and an offpeak trade gets the rest.
 - A trade's hourly quantities add up exactly to its total, and each is less than 1 kWh from an even share.
 
 **Proved** of each row that's accepted:
-- A trade's row adds one trade, with that row's id, counterparty, side and total, and the hours that were worked out for its period and load.
+- A trade's row adds one trade, with that row's id, counterparty, side and total, and the hours of its period and load.
 - A schedule's row fills just its own hour for its own counterparty, and never replaces another row.
 
-**Proved** of `check`, for any trades, schedules and period, up to where the report is put into words:
+**Proved** of both `check` and `explain`:
 - Everyone who has a trade or a schedule is reported once, in order of name, and nobody else is.
-- Each one's own schedule is compared with the hourly sum of all of their trades, and of nobody else's.
+- Each one's schedule is compared with the hourly sum of all of their trades, and of nobody else's. A missing schedule counts as 0 in every hour.
+- If the report is written, every file of schedules has been read. The exit code is then 0 if no compared hour differs, and otherwise 1. So it's 1 if power is due with someone who has no schedule.
+
+**Proved** of `check`:
 - Each compared hour that differs is in exactly one run, with the right difference, and no other hour is in any. The runs are in order, and no two could have been one.
-- A trade is named as omitted, early or late exactly when the schedule differs, and that mistake turns our net into their schedule in every compared hour.
-- In a stretch that's named as shifted, each of their hours has our quantity from the hour next to it (or 0, if that hour is outside `--period`), and all other compared hours agree. Such a stretch, from the first difference to the last, is named exactly when it meets the rule in NOTES.md on its length, total and edges.
-- Hours are named as moved exactly when moving all that's due in them by an hour turns our net into their schedule in every compared hour, and no stretch is named as shifted the same way. The named hours begin and end with a delivery, and lie within `--period` both before and after the move.
-- If the report is written, every file of schedules has been read, and the exit code is 0 if every schedule agrees, and otherwise 1.
+- When a schedule differs, a trade is named as omitted, early or late exactly when that mistake turns our net into their schedule in every compared hour.
+- Where "they have everything one hour early" or late, each of those hours has our quantity from the hour next to it, and all other compared hours agree. An hour whose neighbor is outside `--period` may have 0 instead. This is said exactly when the differences meet the rule for a shifted stretch in NOTES.md.
+- "They have moved all of" some hours is said exactly when moving all that's due in them by an hour turns our net into their schedule in every compared hour, unless that's already named as a shifted stretch. Those hours begin and end with a delivery, and lie within `--period` both before and after the move.
 
-**Proved** of `explain`, for any trades, schedule and period, from where it's handed one counterparty's trades and comparison up to where the report is put into words:
-- Each line is one, two or three mistakes about different trades, which turn our net into their schedule in every compared hour. Or else it's a stretch or a move that `check` names for those hours.
-- If any such explanation fits, there's a line, and no line has more mistakes than it does.
-- Days are listed exactly when none fits and the period is longer than 25 hours. Each day under a heading differs, and the two rules above hold for its lines with that day as the period.
-- The headings are in order and share no day. Each differing hour is on one heading's days, and a heading's count is the number of hours that differ on its days.
-
-`explain` also shares what's proved above of who is reported, what's compared, and the exit code.
-
-The proofs are about calls that finish. They don't rule out a panic or an endless loop.
+**Proved** of `explain`, for a schedule that differs (someone who has no schedule gets no explanation, even if one would fit):
+- Each explanation is one, two or three mistakes about different trades, which turn our net into their schedule in every compared hour. Or else it's a shifted stretch or a move that `check` names for those hours.
+- If any such explanation fits, one is given, and none that fits has fewer mistakes.
+- Days are listed exactly when none fits and `--period` is absent or longer than 25 hours. Each listed day differs, and the two rules above hold for that day by itself.
+- The headings are in order and share no day. Each differing hour falls under one of them, and each heading counts the hours that differ on its days.
 
 **Checked on every call:** a date or time from glibc's `strptime` and `timegm` is only used if it writes back as the same text. The C code runs in a sandbox. An overflow would stop the program, and never give a wrong number.
 
