@@ -22,3 +22,23 @@ None of these is counted as a bug, but each could hurt a user.
 6. **Two lines of NOTES.md say more than the program does.**
    - "Extra columns are ignored", but a file with two extra columns both named `note` is refused.
    - A flat load of several trades that's late for all of `--period` "isn't explained". That's so in `check`. `explain` names two such trades as late, as its ticket asks.
+
+## 2027-01-07, a second review, at df43f1e
+
+**No bug found.** This one looked where the review above didn't.
+
+### What was tried, on the built program
+- **Dates and peak hours:** every day, month and quarter from 1981 to 2101, with random peak hours, against the time zone database for Berlin. The same for some years of five other zones, south of the equator or changing at midnight too. All 7.9 million rows of `hours` matched, and `check` agreed with each `net`. The years 0000 and 9999 didn't panic.
+- **The C code's process:** a million schedule rows took 2 s, 5 s on one core, and 14 s with eight runs at once. A pause of 15 s did no harm. With that process killed, or its folder missing, nothing was printed on standard output, and the exit code was 101 or 2. A German locale, a zone with leap seconds, an empty environment and a link to the program changed nothing that I could see.
+- **The command line:** options before, between and after the files, or on both sides of the command; an empty or unquoted `--period`; swapped files; a folder, a slow pipe and a Latin-1 file name; closed standard streams.
+- **Cells:** numbers such as `1_000`, `1.000` and `0x10`; names that look like formulas; columns that differ only in case or spaces; line numbers after blank lines and cells of several lines; 16,000 columns. Of 4,000 runs with a damaged file, none panicked, and each refusal named a file and printed no report.
+- **`explain` at its limit:** 45 runs on books meant to slow its search, with buys and sells that cancel, round quantities, trades on both sides of midnight, and the long day. None took over 1 s.
+- **The gaps that NOTES.md names:** a holiday, another way of rounding, a move across midnight, and a flat long day of 24 hours. Each did as NOTES.md says.
+
+### For the owner to decide
+None of these is counted as a bug, but each could hurt a user.
+
+1. **A `--period` with nothing in it passes.** In example/, `check` with `--period 2026-10-31`, a slip for 2027, says "the schedule agrees" of both counterparties and exits with 0. No trade and no schedule's row is in that day, and both schedules differ on the day that was meant. Should it say that there was nothing to compare?
+2. **Two ditto marks in an extra column hide a trade.** Take three purchases for one hour, of 100, 200 and 400 kWh, whose `note` cells are `spot`, `"` and `"`. `net` gives 300 kWh and exits with 0. That's valid CSV, in which the third row is part of the second one's note, so it takes a file that was typed by hand. Should a cell with a line break get a warning?
+3. **Names that look the same can be two counterparties.** `München` with `ü` as one character, and with `u` and a combining mark, are netted apart: a purchase of 1,000 and a sale of 400 stay two rows in `net`, which exits with 0. `check` then reports München twice, and says that a right schedule of 600 differs. NOTES.md asks for an exact match, but warns only of a no-break space. Should such names be taken as one, or refused?
+4. **A day that's an hour late may get no explanation, even with just one trade.** We have `Q,N,buy,2027-Q4,base,22090000`, and their schedule runs from 2027-10-05 01:00 to 2027-10-06 00:00. With `--period 2027-10-05`, neither command explains the missing first hour. The same slip on 1 October, where the trade begins, is named by `check`. That follows the rules, but NOTES.md gives this gap only for "several trades". Is it wanted for one?
