@@ -656,6 +656,58 @@ test "a schedule's row can't be a block, even of one hour" with scenarios {
   })
 }
 
+test "a period with nothing in it is refused" with scenarios {
+  (trade, schedule, period) = each(
+    (
+      "H1,Nordkraft,buy,2027-10-31 14:00,base,4000",
+      "Nordkraft,2027-10-31 14:00,3000",
+      "2026-10-31",
+    ),
+    ("P1,Nordkraft,buy,2027-10,peak,252000", "Nordkraft,2027-10-04 00:00,1000", "2027-10-03"),
+  )
+
+  with_trades(trade, () => {
+    write_file("schedule", "counterparty,hour,kwh\n{schedule}")
+    expect powerhours("{each("check", "explain")} trades schedule --period {period}")
+      == nothing_to_compare()
+  })
+}
+
+fn nothing_to_compare() -> CommandResult {
+  refusal("nothing to compare: no trade and no schedule has any of the compared hours")
+}
+
+test "so are files with no rows, unless something else is wrong" with scenarios {
+  with_trades("", () => {
+    expect check_against("") == nothing_to_compare()
+    expect explain_against("") == nothing_to_compare()
+    expect powerhours("check trades schedule lost") == refusal("lost: no such file or folder")
+  })
+}
+
+test "anyone's row of 0 kWh is something to compare" with scenarios {
+  with_trades("H1,Nordkraft,buy,2027-10-31 14:00,base,4000", () => {
+    rows = "Nordkraft,2027-10-31 14:00,3000\nStadtwerke,2027-10-05 23:00,0"
+    write_file("schedule", "counterparty,hour,kwh\n{rows}")
+    expect powerhours("{each("check", "explain")} trades schedule --period 2027-10-05")
+      == CommandResult {
+        stdout: "Nordkraft: the schedule agrees\nStadtwerke: the schedule agrees\n",
+      }
+  })
+}
+
+test "so are trades that cancel, and an hour in which a trade's share is 0" with scenarios {
+  trades = each(
+    "1,Nord,buy,2027-10-05,base,24\n2,Nord,sell,2027-10-05,base,24",
+    "1,Nord,buy,2027-10,base,1",
+  )
+
+  with_trades(trades, () => {
+    expect explain_against("", "--period 2027-10-05")
+      == CommandResult { stdout: "Nord: no schedule, and nothing is due\n" }
+  })
+}
+
 table InputFile | text: Str {
   clock         | german_changes
   peak          | weekday_peak
