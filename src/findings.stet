@@ -74,6 +74,14 @@ fn group_trades(trades: [Trade], schedules: Map<Text, Profile>) -> Map<Text, Lis
   groups
 }
 
+// Some trade has one of these hours, or some schedule has a row for it, whatever the quantity.
+pub spec fn has_something(period: Span, trades: [Trade], schedules: Map<Text, Profile>) -> Bool {
+  any hour in period.start..period.end {
+    (any trade in trades { trade.hours.has(hour) })
+      or any _, schedule in schedules { schedule.kwh.has(hour) }
+  }
+}
+
 // Returns a finding for everyone who has a trade or a schedule, in order of name.
 pub fn compare_all(
   trades: [Trade],

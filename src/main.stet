@@ -70,6 +70,11 @@ fn check(
     }
   }
 
+  // There's never an all-clear, or any other report, if there was nothing to compare.
+  claim before findings.compare_all(compared, schedules, hours, _) {
+    findings.has_something(hours, compared, schedules)
+  }
+
   // No file of schedules is passed over.
   claim if succeeds {
     every file in files { read_file(file, _) returned _ }

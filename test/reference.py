@@ -570,6 +570,23 @@ def test_mistakes_in_blocks(day):
         assert outcome in printed, (day, outcome)
 
 
+def test_nothing_to_compare(day):
+    """A trade and a row, if any, lie just inside or just outside the day."""
+    hours = hours_of(day)
+    places = [[], *([hour] for hour in [hours[0] - 1, hours[0], hours[-1], hours[-1] + 1])]
+    for traded, listed, period in itertools.product(places, places, [None, day]):
+        trades = [Trade("T", "A", 1, label[hour], "base", 5) for hour in traded]
+        nets, schedules = write_trades(trades), {"B": {hour: 0} for hour in listed}
+        if any(hour in hour_range(period) for hour in traded + listed):
+            expect_explain(trades, nets, schedules, period)
+            continue
+        write("some.csv", "counterparty,hour,kwh", schedule_rows(schedules))
+        for command in ["check", "explain"]:
+            result = call(command, "trades.csv", "some.csv", *(["--period", day] if period else []))
+            assert (result.returncode, result.stdout) == (2, ""), (traded, listed, period)
+            assert "nothing to compare" in result.stderr, result.stderr
+
+
 test_large_book()
 for day in DAYS:
     test_small_books(day)
@@ -579,3 +596,4 @@ test_every_block()
 for day in DAYS:
     test_other_blocks_are_refused(day)
     test_mistakes_in_blocks(day)
+    test_nothing_to_compare(day)
