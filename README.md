@@ -36,7 +36,7 @@ Each line of a table is a run: consecutive hours in which theirs minus ours is t
 
 With `--period`, an explanation speaks only of the compared hours. Hours outside it never rule one out, as schedules are often sent a day at a time, and one day's mistake needn't be in the next. So if only the period's first hour is missing, a base trade may be named as late, even though the schedule has it on time outside the period.
 
-Every command needs `--clock`, and `--peak` if a trade is peak or offpeak. The exit code is 0 if all is well, 1 if a schedule differs, and 2 if the input is refused.
+Every command needs `--clock`, and `--peak` if a trade is peak or offpeak. The exit code is 0 if all is well, 1 if a schedule differs, and 2 if the input is refused. `check` and `explain` also refuse if there's nothing to compare, as when `--period` has a mistyped year: no trade has any of the compared hours, and no schedule has a row in them.
 
 ## Explaining several mistakes
 
@@ -102,6 +102,7 @@ The proofs start once a file's text has been read as rows, dates and times, and 
 **Proved** of both `check` and `explain`:
 - Everyone who has a trade or a schedule is reported once, in order of name, and nobody else is.
 - Each one's schedule is compared with the hourly sum of all of their trades, and of nobody else's. A missing schedule counts as 0 in every hour.
+- No report is written unless a trade has one of the compared hours, or a schedule has a row in them. "Nothing to compare" is only said if neither has.
 - If the report is written, every file of schedules has been read. The exit code is then 0 if no compared hour differs, and otherwise 1. So it's 1 if power is due with someone who has no schedule.
 
 **Proved** of `check`:

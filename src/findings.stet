@@ -2,6 +2,7 @@
 import ./clock_table { ClockTable, Hour, Span }
 import ./explanations { Explanation }
 import ./profile { Profile }
+import ./rows { Refusal }
 import ./runs { Comparison }
 import ./trade { Trade }
 
@@ -79,6 +80,20 @@ pub spec fn has_something(period: Span, trades: [Trade], schedules: Map<Text, Pr
   any hour in period.start..period.end {
     (any trade in trades { trade.hours.has(hour) })
       or any _, schedule in schedules { schedule.kwh.has(hour) }
+  }
+}
+
+// With nothing in the period, as after a mistyped year, every schedule would agree.
+pub fn refuse_if_empty(period: Span, trades: [Trade], schedules: Map<Text, Profile>) {
+  claim succeeds == has_something(period, trades, schedules)
+
+  is_traded = trades.any(trade => trade.hours.any(hour => period.has(hour)))
+  if is_traded or schedules.any((_, schedule) => schedule.kwh.any((hour, _) => period.has(hour))) {
+    return
+  }
+
+  fail Refusal {
+    message: "nothing to compare: no trade and no schedule has any of the compared hours",
   }
 }
 

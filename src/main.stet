@@ -82,6 +82,7 @@ fn check(
 
   var received = Schedules.new()
   for file in files { read_file(file, text => received.read(text, clock)) }
+  findings.refuse_if_empty(period, trades, received.by_counterparty)
   found = findings.compare_all(trades, received.by_counterparty, period, clock)
   io.with_stdout(add => for finding in found { add(describe(finding)) })
   if found.all(finding => finding.comparison.agrees()) { 0 } else { differs }

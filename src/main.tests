@@ -296,7 +296,7 @@ test "explain says no more of a schedule that agrees or is missing" with scenari
     nord = "Nord,2027-10-31 02:00A,7\nNord,2027-10-31 02:00B,45"
     expect explain_against(nord, "--period '2027-10-31 02:00A'")
       == differences("Nord: the schedule agrees\nSüd: no schedule, but power is due in 1 hour")
-    expect explain_against(nord, "--period 2027-11") == CommandResult {
+    expect explain_against("{nord}\nNord,2027-11-01 00:00,0", "--period 2027-11") == CommandResult {
       stdout: "Nord: the schedule agrees\nSüd: no schedule, and nothing is due\n",
     }
   })
