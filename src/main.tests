@@ -708,6 +708,45 @@ test "so are trades that cancel, and an hour in which a trade's share is 0" with
   })
 }
 
+fn hides_rows(file: Str, line: Int) -> CommandResult {
+  refusal(
+    "{file}: line {line}: a cell has both a line break and a comma, "
+      + "so a stray quote may be hiding rows"
+  )
+}
+
+test "ditto marks can't hide a trade" with scenarios {
+  with_trades("", () => {
+    write_file(
+      "trades",
+      """
+        id,counterparty,side,period,load,kwh,note
+        A,Nordkraft,buy,2027-10-05 08:00,base,100,spot
+        B,Nordkraft,buy,2027-10-05 08:00,base,200,"
+        C,Nordkraft,buy,2027-10-05 08:00,base,400,"
+        """,
+    )
+
+    expect powerhours("net trades") == hides_rows("trades", 3)
+  })
+}
+
+test "nor can they hide a row of any other file" with scenarios {
+  (file, text) = each(
+    (
+      "schedule",
+      "counterparty,note,hour,kwh\nNord,\",2027-10-31 13:00,900\nNord,\",2027-10-31 14:00,4000",
+    ),
+    ("peak", "days,from,to,note\nMon-Fri,08:00,20:00,\"\nSat,08:00,12:00,\""),
+    ("clock", "utc,offset,note\n2027-03-28 01:00,+02:00,\"\n2027-10-31 01:00,+01:00,\""),
+  )
+
+  with_trades("H1,Nord,buy,2027-10-31 14:00,base,4000", () => {
+    write_file(file, text)
+    expect powerhours("check trades schedule") == hides_rows(file, 2)
+  })
+}
+
 table InputFile | text: Str {
   clock         | german_changes
   peak          | weekday_peak
