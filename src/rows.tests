@@ -42,3 +42,34 @@ test "a name of nothing but spaces is blank" {
     message: "the id is blank",
   }
 }
+
+// Each line below the header was typed as one row.
+fn loses_no_row(header: Str, lines: [Text], ending: Str = "\n") -> Bool {
+  var count = 0
+  for_each<Pair>("{header}\n{lines.join(ending)}", _ => { count += 1 }) catch _ { return true }
+  count == lines.size
+}
+
+test "whichever extra cells are ditto marks, each row is counted or the file is refused" {
+  header = "a,b,name,value,c,d,e"
+  for marks in 0..1 << 15 {
+    cells = List.filled_by(15, i => if ((marks >> i) & 1) == 1 { "\"" } else { "x" })
+    lines = cells.chunks(5).map(row => "{row[..2].join(",")},n,1,{row[2..].join(",")}")
+    expect loses_no_row(header, lines)
+  }
+}
+
+table Typed | text: Str {
+  word      | "x"
+  nothing   | ""
+  ditto     | "\""
+  opening   | "\"x"
+  closing   | "x\""
+  doubled   | "\"\""
+  quoted    | "\"x, y\""
+}
+
+test "the same goes for stray quotes in any column" (rows: List<[Typed; 4]>) {
+  lines = rows.map(row => row.map(cell => "{cell.text}").join(","))
+  expect loses_no_row("a,name,value,b", lines, each("\n", "\r\n", "\r"))
+}
