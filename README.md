@@ -70,6 +70,8 @@ All are CSV in UTF-8, with commas and a header. example/ has one of each.
 | Peak hours | `days` (such as `Sat` or `Mon-Fri`), `from`, `to` (whole local hours, up to `24:00`). An hour is peak if any row has it |
 | Clock changes | `utc` (when the clocks change), `offset` (from UTC, afterward). Only the days between the first and the last change can be used |
 
+No cell may hold both a line break and a comma, in any file or column, the header included. That's what two stray quotes, such as ditto marks (`"`), make of the rows between them. The refusal names the line on which the cell's row begins. A quoted note with only one of the two is fine.
+
 Each clock change must come at most 366 days (8,784 hours) after the one above it, by `utc`. Otherwise rows may be missing, so every command refuses the table and names the later row's line, even if nothing is delivered in the gap. A true pause in summer time of more than 366 days looks the same, and is refused too.
 
 A period is `2027-Q4`, `2027-10`, `2027-10-31`, a block or an hour. An hour is named by its local start, as in `2027-10-31 14:00`. When the clocks go back, `02:00A` is the first of the repeated hours and `02:00B` the second, and a plain `02:00` is refused.

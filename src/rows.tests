@@ -25,6 +25,14 @@ test outcome {
   "name,value\na,1,500\n"                 => "a row has a different number of cells than the header, on line 2"
 }
 
+test "a cell may have a line break or a comma, but not both" {
+  line_break = each("\n", "\r\n", "\r")
+  both = "a cell has both a line break and a comma, so a stray quote may be hiding rows"
+  expect outcome("name,value,\"x{line_break}y\"\n\"a, b\",1,\"x{line_break}y\"") == "a, b=1;"
+  expect outcome("\nname,value,\"x,{line_break}y\"\na,1,z") == "line 2: {both}"
+  expect outcome("name,value,x\na,1,\"y\nz\"\n\"b{line_break},\",2,z") == "line 4: {both}"
+}
+
 test "a name can't hold anything that would move the cursor" {
   expect name("id", "A{Char(u8(each(0, 8, 9, 10, 13, 27, 127)))}B") fails Refusal {
     message: "the id has a control character",
