@@ -1,7 +1,7 @@
 # Notes
 
 ## Open questions about the spec
-- Should a block be allowed to start or end at a plain `02:00` on a clock-change day? The ticket for blocks allows any whole hour, but rule 3 refuses a repeated hour with no mark, and a skipped hour. Rule 3 is kept, for the end as well as the start. In autumn, `00:00-02:00` could be two hours or three, so it needs a mark, as in `00:00-02:00A`. In spring it's refused too, and `00:00-03:00` gives those two hours.
+- May a row be refused although none of its cells has both a line break and a comma? The ticket accepts a note with only one of the two, but rule 14 says that stray quotes never hide a row. They clash when one cell takes just the line break, and another a whole row's commas. Under the header `a,b,counterparty,hour,kwh,c,d,e`, the lines `x,x,N,2027-10-05 08:00,5,",","` and `",",N,2027-10-05 09:00,7,x,x,"` are one valid row. Rule 14 is kept, so such a row is refused, as README.md says. The price is that a true note of two lines is refused if other notes on both sides of it have that many commas.
 
 ## Rules that must always hold
 1. A trade's hourly quantities add up exactly to its total, in whole kilowatt-hours.

@@ -70,7 +70,7 @@ All are CSV in UTF-8, with commas and a header. example/ has one of each.
 | Peak hours | `days` (such as `Sat` or `Mon-Fri`), `from`, `to` (whole local hours, up to `24:00`). An hour is peak if any row has it |
 | Clock changes | `utc` (when the clocks change), `offset` (from UTC, afterward). Only the days between the first and the last change can be used |
 
-No cell may hold both a line break and a comma, in any file or column, the header included. That's what two stray quotes, such as ditto marks (`"`), make of the rows between them. The refusal names the line on which the cell's row begins. A quoted note with only one of the two is fine.
+No cell may hold both a line break and a comma, in any file or column, the header included. That's what two stray quotes, such as ditto marks (`"`), make of the rows between them. The refusal names the line on which the cell's row begins. A quoted note with only one of the two is fine, except in a rare case that could hide a row too: a row that runs over several lines is refused if two of them each have enough commas for a whole row. So is such a header. If no row on a single line follows it, "enough" is what the required columns need.
 
 Each clock change must come at most 366 days (8,784 hours) after the one above it, by `utc`. Otherwise rows may be missing, so every command refuses the table and names the later row's line, even if nothing is delivered in the gap. A true pause in summer time of more than 366 days looks the same, and is refused too.
 
@@ -124,7 +124,7 @@ The proofs start once a file's text has been read as rows, dates and times, and 
 **Only tested:**
 - reading CSV, the clock table and the peak hours, and which dates and times a period's text stands for
 - that the German table is refused if rows are dropped from its middle
-- that every row of every file is taken in, that valid rows are accepted, and the other refusals in NOTES.md
+- that every row of every file is taken in, even with stray quotes, that valid rows are accepted, and the other refusals in NOTES.md
 - that what's in the files and `--period` reach the comparison, and that no explanation is listed twice
 - that `explain` is handed the right counterparty's trades, which of several explanations it prints and in what order, when it adds `Others fit too.`, and that days with the same lines always share a heading
 - that the limit of 10^18 kWh prevents overflow

@@ -6,20 +6,33 @@ pub data Refusal { message: Text }
 
 const line_breaks = ascii_set("\r\n")
 
-// Two stray quotes, such as ditto marks, make one valid cell of all that's between them.
-fn refuse_hidden_rows(cells: [Text], line: Int) {
-  if cells.any(cell => cell.find_in(line_breaks) is not none and cell.has(',')) {
-    fail Refusal {
-      message: "line {line}: a cell has both a line break and a comma, "
-        + "so a stray quote may be hiding rows",
-    }
+fn has_line_break(cell: Str) -> Bool { cell.find_in(line_breaks) is not none }
+
+fn is_one_line(cells: [Text]) -> Bool { not cells.any(cell => has_line_break(cell)) }
+
+// Two stray quotes, such as ditto marks, make one valid cell of all that's between them. A row that
+// they hide has at least `width` cells.
+fn refuse_hidden_rows(cells: [Text], line: Int, width: Int) {
+  if is_one_line(cells) { return }
+
+  harm = "so a stray quote may be hiding rows"
+  if cells.any(cell => has_line_break(cell) and cell.has(',')) {
+    fail Refusal { message: "line {line}: a cell has both a line break and a comma, {harm}" }
+  }
+
+  // With more such quotes, one cell can take the line break, and another a whole row's commas.
+  text = cells.join(",")
+  if text.split_in(line_breaks).count(part => part.count(",") + 1 >= width) > 1 {
+    fail Refusal { message: "line {line}: two of this row's lines could each be a row, {harm}" }
   }
 }
 
 pub fn for_each<Row: csv.Csv + Owned>(text: Str, handle: fn(Row) fails Refusal) {
   {
     var reader = csv.named_reader(text, ',')
-    refuse_hidden_rows(reader.names, reader.line)
+    header = copy reader.names
+    header_line = reader.line
+    refuse_hidden_rows(header, header_line, header.size)
     reader.rename_columns(column => column.trim())
 
     // Without this, an empty or unrelated file would pass for a table with no rows.
@@ -29,12 +42,19 @@ pub fn for_each<Row: csv.Csv + Owned>(text: Str, handle: fn(Row) fails Refusal) 
       }
     }
 
+    var has_one_line_row = false
     while reader.next() {
-      refuse_hidden_rows(reader.row, reader.line)
+      refuse_hidden_rows(reader.row, reader.line, header.size)
+      has_one_line_row = has_one_line_row or is_one_line(reader.row)
       row = reader.decode<Row>(csv.RecordOptions { trim_cells: true })
       handle(row) catch refusal {
         fail Refusal { message: "line {reader.line}: {refusal.message}" }
       }
+    }
+
+    // A header that has swallowed a row is too wide, and only a row on one line would show that.
+    if not has_one_line_row {
+      refuse_hidden_rows(header, header_line, csv.column_names<Row>().size)
     }
   } catch e {
     fail match e {

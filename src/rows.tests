@@ -33,6 +33,22 @@ test "a cell may have a line break or a comma, but not both" {
   expect outcome("name,value,x\na,1,\"y\nz\"\n\"b{line_break},\",2,z") == "line 4: {both}"
 }
 
+test "a row is refused if two of its lines each have a whole row's commas" {
+  header = "a,b,name,value,c,d,e"
+  expect outcome("{header}\nx,x,n,1,\",\",\"\n\",\",m,2,x,x,\"")
+    == "line 2: two of this row's lines could each be a row, so a stray quote may be hiding rows"
+
+  // The second line is one comma short.
+  expect outcome("{header}\nx,x,n,1,\"x, y\",\"one\ntwo\",\"a, b, c, d, e\"") == "n=1;"
+}
+
+test "so is a header whose lines could be rows, unless a row on one line has all its cells" {
+  header = "a,name,value,\"\n\",n,1,x"
+  expect outcome(header)
+    == "line 1: two of this row's lines could each be a row, so a stray quote may be hiding rows"
+  expect outcome("{header}\nx,m,2,x,x,x,x") == "m=2;"
+}
+
 test "a name can't hold anything that would move the cursor" {
   expect name("id", "A{Char(u8(each(0, 8, 9, 10, 13, 27, 127)))}B") fails Refusal {
     message: "the id has a control character",
@@ -77,7 +93,10 @@ table Typed | text: Str {
   quoted    | "\"x, y\""
 }
 
-test "the same goes for stray quotes in any column" (rows: List<[Typed; 4]>) {
+test "the same goes for stray quotes in any column, and in the header" (
+  rows: List<[Typed; 4]>,
+  last_name: Typed,
+) {
   lines = rows.map(row => row.map(cell => "{cell.text}").join(","))
-  expect loses_no_row("a,name,value,b", lines, each("\n", "\r\n", "\r"))
+  expect loses_no_row("a,name,value,{last_name.text}", lines, each("\n", "\r\n", "\r"))
 }
