@@ -747,6 +747,47 @@ test "nor can they hide a row of any other file" with scenarios {
   })
 }
 
+test "two spellings of a name are one, printed and ordered in the composed form" with scenarios {
+  trades = """
+    A,M\u{fc}nchen,buy,2027-10-05 08:00,base,1000
+    B,Mu\u{308}nchen,sell,2027-10-05 08:00,base,400
+    Su\u{308}d-1,Mu\u{308}nchen,sell,2027-10-05 12:00,base,70
+    C,Mvv,buy,2027-10-05 08:00,base,5
+    """
+  with_trades(trades, () => {
+    expect powerhours("net trades").stdout.lines()[1] == "M\u{fc}nchen,2027-10-05 08:00,600"
+    expect explain_against("Mu\u{308}nchen,2027-10-05 08:00,600\nMvv,2027-10-05 08:00,5")
+      == differences("""
+        Mvv: the schedule agrees
+        M\u{fc}nchen: the schedule differs in 1 hour
+          Explained by 1 mistake: they have left out trade S\u{fc}d-1.
+        """)
+  })
+}
+
+test "a second spelling of an id is already used" with scenarios {
+  trades = """
+    S\u{fc}d-1,Nordkraft,buy,2027-10-05 08:00,base,100
+    Su\u{308}d-1,Nordkraft,buy,2027-10-05 09:00,base,100
+    """
+  with_trades(trades, () => {
+    expect powerhours("hours trades")
+      == refusal("trades: line 3: there's already a trade with the id S\u{fc}d-1")
+  })
+}
+
+test "names that only look alike stay apart" with scenarios {
+  (one, other) =
+    each(("S\u{fc}d", "Sud"), ("Nord", "nord"), ("\u{fb01}x", "fix"), ("A B", "A\u{a0}B"))
+  with_trades(
+    "{one},{one},buy,2027-10-05 08:00,base,5\n{other},{other},buy,2027-10-05 08:00,base,7",
+    () => {
+      expect powerhours("net trades").stdout
+        == "counterparty,hour,kwh\n{one},2027-10-05 08:00,5\n{other},2027-10-05 08:00,7\n"
+    },
+  )
+}
+
 table InputFile | text: Str {
   clock         | german_changes
   peak          | weekday_peak
