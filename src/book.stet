@@ -1,5 +1,6 @@
 // Reads the file of trades.
 import csv
+import unicode
 import ./calendar { BlockEnd, LocalHour, Period }
 import ./clock_table { ClockTable, Hour }
 import ./peak { PeakHours }
@@ -108,8 +109,8 @@ data Book {
 }
 
 spec fn is_trade_of(trade: Trade, row: Row, book: Book) -> Bool {
-  trade.id == row.id
-    and trade.counterparty == row.counterparty
+  trade.id == unicode.nfc_spec(row.id)
+    and trade.counterparty == unicode.nfc_spec(row.counterparty)
     and trade.side == row.side
     and row.kwh.to_int() == Int(trade.total)
     and book.products.get((row.period, row.load)) == trade.hours

@@ -788,6 +788,49 @@ test "names that only look alike stay apart" with scenarios {
   )
 }
 
+// The two spellings in each row are equal in Unicode.
+table Name     | composed: Str    | other: Str {
+  umlaut       | "M\u{fc}"        | "Mu\u{308}"
+  plain        | "Mv"             | "Mv"
+  angstrom     | "\u{c5}s"        | "\u{212b}s"
+  two_marks    | "\u{1ec7}"       | "e\u{302}\u{323}"
+  hangul       | "\u{d55c}"       | "\u{1112}\u{1161}\u{11ab}"
+  never_joined | "\u{915}\u{93c}" | "\u{958}"
+}
+
+data Spelling { name: Name, is_composed: Bool }
+
+fn Spelling.text(self, compose: Bool) -> Text {
+  if compose or @is_composed { @name.composed } else { @name.other }
+}
+
+type Few<T> = List<T> where it.size <= 3
+
+test "how a name is spelled never changes an answer" (
+  deals: Few<(Spelling, Spelling)>,
+  listed: Few<Spelling>,
+) with scenarios {
+  with_trades("", () => {
+    var answers = List<List<CommandResult>>()
+    for compose in [true, false] {
+      trades = deals.map(((id, name)) => {
+        "{id.text(compose)},{name.text(compose)},buy,2027-10-05 08:00,base,5\n"
+      })
+
+      rows = listed.map(name => "{name.text(compose)},2027-10-05 08:00,10\n")
+      write_file("trades", trades_header + trades.join(""))
+      answers.push([
+        powerhours("hours trades"),
+        powerhours("net trades"),
+        check_against(rows.join("")),
+        explain_against(rows.join("")),
+      ])
+    }
+
+    expect answers[0] == answers[1]
+  })
+}
+
 table InputFile | text: Str {
   clock         | german_changes
   peak          | weekday_peak

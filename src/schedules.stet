@@ -1,5 +1,6 @@
 // Reads the counterparties' schedules, from one file or several.
 import csv
+import unicode
 import ./clock_table { ClockTable, Hour }
 import ./profile { Profile }
 import ./rows { Refusal }
@@ -21,13 +22,15 @@ spec fn Schedules.listed(self, counterparty: Str, hour: Hour) -> Int? {
 }
 
 fn Schedules.add(edit self, row: Row, clock: ClockTable) {
+  spec composed = unicode.nfc(row.counterparty)
+
   // A row fills one hour of its own counterparty's schedule, and never replaces another row.
   claim if succeeds {
     any ClockTable.read_hour(_, text) returned named {
-      text == row.hour and (old self).listed(row.counterparty, named) is none and every name: Text {
+      text == row.hour and (old self).listed(composed, named) is none and every name: Text {
         every hour: Hour {
           @listed(name, hour)
-            == if name == row.counterparty and hour == named {
+            == if name == composed and hour == named {
               row.kwh.to_int()
             } else {
               (old self).listed(name, hour)
