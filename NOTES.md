@@ -18,6 +18,7 @@
 12. A block trade delivers its whole total, and nothing before its start or from its end on.
 13. `check` and `explain` never exit with 0 when there was nothing to compare.
 14. Stray quotes never make a row vanish: it's counted, or its file is refused.
+15. Which of two equal Unicode spellings a name has never changes an answer.
 
 ## Other rules
 - Each change in the clock table must be on the hour, move the clock by exactly one hour, and come at least two days after the one before. A row that breaks one of these rules is refused for that, even if it's also more than 366 days after the one before.
@@ -31,7 +32,7 @@
 - A public holiday counts as the weekday that it falls on.
 - A schedule that lists an hour twice is refused, even across files. Rows outside `--period` aren't compared, but must still be valid.
 - The trades together, and the schedules together, may not exceed 10^18 kWh, so that no sum overflows.
-- Names must match exactly, apart from plain spaces and tabs around them, so a no-break space makes another name. They can't be blank or hold control characters. Extra columns are ignored.
+- Counterparties and ids are compared, printed and ordered in Unicode's composed form (NFC), so a second spelling of an id is already used. Otherwise names must match exactly, apart from plain spaces and tabs around them, so another case or a no-break space makes another name. They can't be blank or hold control characters. Extra columns are ignored.
 - There's nothing to compare if no trade has any of the compared hours, and no schedule has a row in them. A row of 0 kWh is something, and so are trades that cancel, and an hour in which a trade's share is 0. Any other refusal comes first. If any counterparty has something, all are reported.
 - In a cell, a line break is a line feed or a carriage return.
 - A counterparty that has trades but no schedule is compared with zero, and so is one that has a schedule but no trades.

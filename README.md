@@ -70,6 +70,8 @@ All are CSV in UTF-8, with commas and a header. example/ has one of each.
 | Peak hours | `days` (such as `Sat` or `Mon-Fri`), `from`, `to` (whole local hours, up to `24:00`). An hour is peak if any row has it |
 | Clock changes | `utc` (when the clocks change), `offset` (from UTC, afterward). Only the days between the first and the last change can be used |
 
+Names and ids that are equal in Unicode's composed form (NFC) are the same, in all files, and are printed in that form. So it doesn't matter whether `ü` is one character, or `u` and a combining mark.
+
 No cell may hold both a line break and a comma, in any file or column, the header included. That's what two stray quotes, such as ditto marks (`"`), make of the rows between them. The refusal names the line on which the cell's row begins. A quoted note with only one of the two is fine, except in a rare case that could hide a row too: a row that runs over several lines is refused if two of them each have enough commas for a whole row. So is such a header. If no row on a single line follows it, "enough" is what the required columns need.
 
 Each clock change must come at most 366 days (8,784 hours) after the one above it, by `utc`. Otherwise rows may be missing, so every command refuses the table and names the later row's line, even if nothing is delivered in the gap. A true pause in summer time of more than 366 days looks the same, and is refused too.
@@ -100,6 +102,7 @@ The proofs start once a file's text has been read as rows, dates and times, and 
 **Proved** of each row that's accepted:
 - A trade's row adds one trade, with that row's id, counterparty, side and total, and the hours of its period and load.
 - A schedule's row fills just its own hour for its own counterparty, and never replaces another row.
+- In both, the id and the counterparty are taken in Unicode's composed form.
 
 **Proved** of both `check` and `explain`:
 - Everyone who has a trade or a schedule is reported once, in order of name, and nobody else is.

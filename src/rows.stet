@@ -1,5 +1,6 @@
 // Reads the rows of an input file, and says on which line a mistake is.
 import csv
+import unicode
 
 // A mistake in the input, worded for the user.
 pub data Refusal { message: Text }
@@ -65,12 +66,14 @@ pub fn for_each<Row: csv.Csv + Owned>(text: Str, handle: fn(Row) fails Refusal) 
   }
 }
 
+// Returns the name in Unicode's composed form, so that equal spellings are one name.
 // Names are printed in reports, where a line break or an escape code could forge a line.
 pub fn name(column: Str, cell: Str) -> Text {
-  if cell.is_blank() { fail Refusal { message: "the {column} is blank" } }
-  if cell.char_list().any(char => char.is_unsafe_to_print()) {
+  composed = unicode.nfc(cell)
+  if composed.is_blank() { fail Refusal { message: "the {column} is blank" } }
+  if composed.char_list().any(char => char.is_unsafe_to_print()) {
     fail Refusal { message: "the {column} has a control character" }
   }
 
-  cell
+  composed
 }
