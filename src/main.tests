@@ -831,6 +831,23 @@ test "how a name is spelled never changes an answer" (
   })
 }
 
+test "two extra columns may have one name" with scenarios {
+  with_trades("", () => {
+    write_file(
+      "trades",
+      """
+        note,id,counterparty,side,period,load,kwh,note
+        "spot, by phone",A,Nordkraft,buy,2027-10-05 08:00,base,100,"two
+        lines"
+        ,B,Nordkraft,sell,2027-10-05 08:00,base,30,x
+        """,
+    )
+
+    expect powerhours("net trades")
+      == CommandResult { stdout: "counterparty,hour,kwh\nNordkraft,2027-10-05 08:00,70\n" }
+  })
+}
+
 table InputFile | text: Str {
   clock         | german_changes
   peak          | weekday_peak
