@@ -21,6 +21,7 @@ test outcome {
   "name,value, value\na,1,2\n"            => "two columns have the same name, on line 1"
   "name,value\na,1\n\nb,bad\n"            => "line 4: that's bad"
   ""                                      => "the first line has no column named name"
+  "title\nname,value\na,1\n"              => "the first line has no column named name"
   "name;value\n"                          => "the first line has no column named name"
   "name,value\na,1,500\n"                 => "a row has a different number of cells than the header, on line 2"
 }
@@ -99,4 +100,28 @@ test "the same goes for stray quotes in any column, and in the header" (
 ) {
   lines = rows.map(row => row.map(cell => "{cell.text}").join(","))
   expect loses_no_row("a,name,value,{last_name.text}", lines, each("\n", "\r\n", "\r"))
+}
+
+table Heading | text: Str {
+  note        | "note"
+  padded      | " note "
+  unnamed     | ""
+  numbered    | "0 note"
+  capital     | "Value"
+  two_lines   | "\"no\nte\""
+  with_comma  | "\"no, \"\"te\"\"\""
+}
+
+test "extra columns change nothing, whatever their names" (before: [Heading], after: [Heading]) {
+  left = before.map(heading => "{heading.text},").join("")
+  right = after.map(heading => ",{heading.text}").join("")
+  top = each("", "\u{feff}", "\r\n\n")
+  (lead, trail) = ("x,".repeat(before.size), ",x".repeat(after.size))
+  text = "{top}{left}name,value{right}\r\n{lead}a,1{trail}\n"
+  expect outcome(text) == "a=1;"
+  expect outcome("{text}{lead}b,bad{trail}") == "line {text.count("\n") + 1}: that's bad"
+
+  // A column that's read still can't come twice.
+  expect outcome("{top}{left}name,value{right},{each("name", " value")}\n{lead}a,1{trail},x")
+    == "two columns have the same name, on line {top.count("\n") + 1}"
 }
