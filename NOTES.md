@@ -32,7 +32,8 @@
 - A public holiday counts as the weekday that it falls on.
 - A schedule that lists an hour twice is refused, even across files. Rows outside `--period` aren't compared, but must still be valid.
 - The trades together, and the schedules together, may not exceed 10^18 kWh, so that no sum overflows.
-- Counterparties and ids are compared, printed and ordered in Unicode's composed form (NFC), so a second spelling of an id is already used. Otherwise names must match exactly, apart from plain spaces and tabs around them, so another case or a no-break space makes another name. They can't be blank or hold control characters. Extra columns are ignored.
+- Counterparties and ids are compared, printed and ordered in Unicode's composed form (NFC), so a second spelling of an id is already used. Otherwise names must match exactly, apart from plain spaces and tabs around them, so another case or a no-break space makes another name. They can't be blank or hold control characters.
+- Extra columns are ignored, even if their names repeat. A column that's read is refused if it comes twice.
 - There's nothing to compare if no trade has any of the compared hours, and no schedule has a row in them. A row of 0 kWh is something, and so are trades that cancel, and an hour in which a trade's share is 0. Any other refusal comes first. If any counterparty has something, all are reported.
 - In a cell, a line break is a line feed or a carriage return.
 - A counterparty that has trades but no schedule is compared with zero, and so is one that has a schedule but no trades.

@@ -13,7 +13,9 @@ fn is_one_line(cells: [Text]) -> Bool { not cells.any(cell => has_line_break(cel
 
 // Two stray quotes, such as ditto marks, make one valid cell of all that's between them. A row that
 // they hide has at least `width` cells.
-fn refuse_hidden_rows(cells: [Text], line: Int, width: Int) {
+fn refuse_hidden_rows(reader: csv.Reader, width: Int) {
+  cells = reader.row
+  line = reader.line
   if is_one_line(cells) { return }
 
   harm = "so a stray quote may be hiding rows"
@@ -28,16 +30,34 @@ fn refuse_hidden_rows(cells: [Text], line: Int, width: Int) {
   }
 }
 
+// A named reader refuses any name that comes twice, so this numbers the header's extra columns.
+// Every row stays on its line.
+fn number_extra_columns(text: Str, header: csv.Reader, columns: [Text]) -> Text {
+  var writer = csv.Writer.for_programs(',', line_ending: :lf)
+  for index, cell in header.row {
+    writer.write_cell(if columns.has(cell.trim()) { cell } else { "{index} {cell}" })
+  }
+
+  writer.end_row()
+  top = "\n".repeat(header.line - 1) + writer.take_text()
+  var rest = text
+  for _ in 0..top.count("\n") { rest = rest.cut('\n').1 else "" }
+  top + rest
+}
+
 pub fn for_each<Row: csv.Csv + Owned>(text: Str, handle: fn(Row) fails Refusal) {
   {
-    var reader = csv.named_reader(text, ',')
-    header = copy reader.names
-    header_line = reader.line
-    refuse_hidden_rows(header, header_line, header.size)
+    columns = csv.column_names<Row>()
+    var header = csv.reader(text, ',')
+    _ = header.next()
+    refuse_hidden_rows(header, header.row.size)
+
+    numbered = number_extra_columns(text, header, columns)
+    var reader = csv.named_reader(numbered, ',')
     reader.rename_columns(column => column.trim())
 
     // Without this, an empty or unrelated file would pass for a table with no rows.
-    for column in csv.column_names<Row>() {
+    for column in columns {
       if not reader.names.has(column) {
         fail Refusal { message: "the first line has no column named {column}" }
       }
@@ -45,7 +65,7 @@ pub fn for_each<Row: csv.Csv + Owned>(text: Str, handle: fn(Row) fails Refusal) 
 
     var has_one_line_row = false
     while reader.next() {
-      refuse_hidden_rows(reader.row, reader.line, header.size)
+      refuse_hidden_rows(reader, header.row.size)
       has_one_line_row = has_one_line_row or is_one_line(reader.row)
       row = reader.decode<Row>(csv.RecordOptions { trim_cells: true })
       handle(row) catch refusal {
@@ -54,9 +74,7 @@ pub fn for_each<Row: csv.Csv + Owned>(text: Str, handle: fn(Row) fails Refusal) 
     }
 
     // A header that has swallowed a row is too wide, and only a row on one line would show that.
-    if not has_one_line_row {
-      refuse_hidden_rows(header, header_line, csv.column_names<Row>().size)
-    }
+    if not has_one_line_row { refuse_hidden_rows(header, columns.size) }
   } catch e {
     fail match e {
       Refusal(refusal) => refusal
