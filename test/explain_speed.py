@@ -1,7 +1,8 @@
 #!/usr/bin/env python3
-"""Times `explain` in the built program, $PROGRAM, at its limit.
+"""Times `explain` in the built program, $PROGRAM, at its limits.
 
-That's a quarter with 2,000 trades for one counterparty, up to 100 of them in any hour.
+Those are a quarter with 2,000 trades for one counterparty, and a year with 20,000, with up to 100
+of them in any hour.
 """
 import datetime
 import os
@@ -11,7 +12,8 @@ import subprocess
 
 random.seed(1)
 with open("clock.csv", "w") as file:
-    file.write("utc,offset\n2027-03-28 01:00,+02:00\n2027-10-31 01:00,+01:00\n")
+    file.write("utc,offset\n2026-10-25 01:00,+01:00\n2027-03-28 01:00,+02:00\n")
+    file.write("2027-10-31 01:00,+01:00\n2028-03-26 01:00,+02:00\n")
 with open("peak.csv", "w") as file:
     file.write("days,from,to\nMon-Fri,08:00,20:00\n")
 
@@ -34,14 +36,15 @@ def write_trades(trades):
             file.write(f"T{number},Nord,buy,{period},{load},{total}\n")
 
 
-def explain(title, ours, theirs, extra=0):
-    """Their schedule is the net of `theirs`, with `extra` kWh more in each hour of the quarter."""
-    assert len(ours) == 2000
+def explain(title, ours, theirs, raised=()):
+    """Their schedule is the net of `theirs`, with 1 kWh more in each of the hours `raised`."""
+    assert len(ours) in (2000, 20_000)
     write_trades(theirs)
     net = dict(row.split(",")[1:] for row in run("net", "trades.csv")[1:])
+    net.update({hour: int(net.get(hour, 0)) + 1 for hour in raised})
     with open("schedule.csv", "w") as file:
         file.write("counterparty,hour,kwh\n")
-        file.writelines(f"Nord,{hour},{int(net.get(hour, 0)) + extra}\n" for hour in hours)
+        file.writelines(f"Nord,{hour},{kwh}\n" for hour, kwh in net.items())
     write_trades(ours)
 
     # This counts the processor's time, as other scripts run beside this one.
@@ -88,7 +91,7 @@ books = {
 }
 
 for title, book in books.items():
-    assert explain(f"{title}, nothing fits", book, book, extra=1) == [
+    assert explain(f"{title}, nothing fits", book, book, raised=hours) == [
         f"  {NOTHING_FITS}",
         "  2027-07-01 to 2027-09-30: differs in 2208 hours",
         f"    {NOTHING_FITS}",
@@ -104,4 +107,16 @@ assert explain("alike", book, book[:1700] + book[1701:1800] + book[1801:1999]) =
     left_out("Or", 1700, 1800, 1901),
     left_out("Or", 1700, 1800, 1902),
     "  Others fit too.",
+]
+
+# The rest are for a year. Its blocks start at 04:00 or later, clear of the clock changes.
+year = [str(datetime.date(2027, 1, 1) + datetime.timedelta(number)) for number in range(365)]
+blocks = [
+    even_block(random.choice(year), random.randint(4, 19), random.randint(1, 5))
+    for _ in range(20_000)
+]
+assert explain("a year of blocks, one hour off", blocks, blocks, raised=["2027-06-15 12:00"]) == [
+    f"  {NOTHING_FITS}",
+    "  2027-06-15: differs in 1 hour",
+    f"    {NOTHING_FITS}",
 ]
