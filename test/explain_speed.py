@@ -120,3 +120,54 @@ assert explain("a year of blocks, one hour off", blocks, blocks, raised=["2027-0
     "  2027-06-15: differs in 1 hour",
     f"    {NOTHING_FITS}",
 ]
+
+
+def even_quarters(count, load):
+    """Makes `count` trades for each quarter of the year."""
+    peak = [64 * 12, 65 * 12, 66 * 12, 66 * 12]
+    base = [2159, 2184, 2208, 2209]
+    sizes = {"base": base, "peak": peak, "offpeak": [b - p for b, p in zip(base, peak)]}[load]
+    return [
+        (f"2027-Q{index + 1}", load, 2 * random.randint(1, 10**9) * size)
+        for index, size in enumerate(sizes) for _ in range(count)
+    ]
+
+
+def even_hours(count, per_hour):
+    choices = [f"{day} {hour:02}:00" for day in year for hour in range(4, 24)] * per_hour
+    return even_trades(random.sample(choices, count))
+
+
+# Every day differs at 08:00, where peak hours begin, so the most trades could be to blame.
+mornings = [f"{day} 08:00" for day in year]
+crowded = [f"{day} {hour:02}:00" for day in year[:10] for hour in range(4, 24)] * 100
+books = {
+    "blocks": blocks,
+    "crowded hours": even_trades(crowded),
+    "alike hours": [(hour, "base", 2) for hour in crowded],
+    "quarters and hours": even_quarters(97, "base") + even_hours(19_612, per_hour=3),
+    "peak and offpeak": even_quarters(97, "peak")
+        + even_quarters(97, "offpeak")
+        + even_hours(19_224, per_hour=3),
+}
+
+for title, book in books.items():
+    assert explain(f"a year of {title}, nothing fits", book, book, raised=mornings) == [
+        f"  {NOTHING_FITS}",
+        "  2027-01-01 to 2027-12-31: differs in 365 hours",
+        f"    {NOTHING_FITS}",
+    ]
+
+assert explain("a year's last three", blocks, blocks[:-3]) == [
+    left_out("Explained", 19_997, 19_998, 19_999)
+]
+
+# A million explanations fit, and the trades in the first hour that differs end the file.
+book = [(hour, "base", 2 + index // 100) for index, hour in enumerate(sorted(crowded)[::-1])]
+theirs = [trade for row, trade in enumerate(book) if row not in (19_500, 19_700, 19_900)]
+assert explain("a year's alike", book, theirs) == [
+    left_out("Explained", 19_500, 19_700, 19_900),
+    left_out("Or", 19_500, 19_700, 19_901),
+    left_out("Or", 19_500, 19_700, 19_902),
+    "  Others fit too.",
+]
