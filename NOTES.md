@@ -50,6 +50,6 @@
 - Only the explanations with the fewest mistakes count. Mistakes are ordered by their trade's row and then as listed above, and lines by their first mistake, then their second, then their third. Stretches and moves come last, in `check`'s order. Three lines are printed at most, and then `Others fit too.` if more fit.
 - When none fits, each local day that differs gets the lines that it would get as `--period`, unless `--period` is a day, a block or an hour. Consecutive calendar days with the same lines share a heading, and a day that agrees ends such a group.
 - Each listed day is judged alone. So a move across midnight isn't named under a heading, even one that has both days, and a shifted stretch may drop or double power at midnight, as at any end of `--period`.
-- `explain` takes under ten seconds for a quarter with 2,000 trades for one counterparty, up to 100 of them in any hour, even if they're alike or nothing fits.
+- `explain` takes under ten seconds for a quarter with 2,000 trades for one counterparty, or a year with 20,000, up to 100 of them in any hour, even if they're alike or nothing fits.
 - If the output can't be written, as on a full disk, the exit code is 101. If a pipe is closed, as by `head`, it's 141.
 - Nothing is printed on standard output if any input is refused. Only the first mistake is named.

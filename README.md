@@ -134,8 +134,8 @@ The proofs start once a file's text has been read as rows, dates and times, and 
 - that a refusal or lost output stops the command, with its own exit code
 - all that's printed, including a run's totals and how `net` groups the trades
 
-test/reference.py compares all that the five commands print with an independent model, with and without `--period`. For all but `explain`, it uses a book of 10,000 trades (300 for `hours`), and 3,000 small ones with random mistakes around the short day, the long day and an ordinary one. For `explain`, it uses 900 small books with up to five mistakes each, and the model tries every set of one, two and three. It also expands every block of those three days, and runs `check` and `explain` on 300 small books of blocks.
+test/reference.py compares all that the five commands print with an independent model, with and without `--period`. For all but `explain`, it uses a book of 10,000 trades (300 for `hours`), and 3,000 small ones with random mistakes around the short day, the long day and an ordinary one. For `explain`, it uses 900 small books with up to five mistakes each, and the model tries every set of one, two and three. It also expands every block of those three days, and runs `check` and `explain` on 300 small books of blocks, and on books that have nothing, or just one hour, in the compared day.
 
 Checking 200,000 trades against three years of schedules for four counterparties took 1.3 seconds and 61 MB.
 
-`explain` takes one or two seconds on a quarter with 2,000 trades for one counterparty, up to 100 of them in any hour, even if they're alike or nothing fits. test/explain_speed.py holds it to ten. When nothing fits, the time grows with the square of a counterparty's trades in the compared hours: 10,000 over three years took 36 seconds. `--period` cuts that down.
+`explain` takes at most about two seconds on a year with 20,000 trades for one counterparty, up to 100 of them in any hour, even if they're alike or nothing fits. A quarter with 2,000 takes well under one. test/explain_speed.py holds both to ten. When nothing fits, the time grows with a counterparty's trades in the compared hours, times those in or next to the first hour that differs.

@@ -287,6 +287,27 @@ fn Search.complete(
   }
 }
 
+fn changes(mistake: Mistake, trades: [Trade], hour: Hour) -> Bool {
+  claim result == (mistake.gap(trades, hour) != 0)
+
+  explanations.gap_from(trades[mistake.row], mistake.slip, hour) != 0
+}
+
+// Whether `first`, a suspect and another candidate have the right fingerprint together. Those two
+// must be about two later trades, in either order.
+fn Search.has_suspect_after(self, first: Candidate, suspects: [Candidate]) -> Bool {
+  claim result or every suspect in suspects {
+    every other in @candidates { not @add_up(first, suspect, other) }
+  }
+
+  row = first.mistake.row
+  suspects.any(suspect => {
+    suspect.mistake.row > row
+      and @by_fingerprint.get(@target - first.fingerprint - suspect.fingerprint) is some(alike)
+      and alike.any(other => other.mistake.row > row and other.mistake.row != suspect.mistake.row)
+  })
+}
+
 // These three return the first `wanted` explanations of their size, if none is shorter.
 pub fn Search.singles(self, wanted: Int) -> List<List<Mistake>> {
   require wanted > 0
@@ -315,8 +336,12 @@ pub fn Search.pairs(self, wanted: Int) -> List<List<Mistake>> {
 }
 
 pub fn Search.triples(self, wanted: Int) -> List<List<Mistake>> {
-  require wanted > 0
+  require wanted > 0 and not @comparison.agrees()
   claim @is_answer(result, 3)
+
+  // One of the three has to change the first hour that differs, and few candidates do.
+  hour = @comparison.runs[0].span.start
+  suspects = @candidates.filter(candidate => changes(candidate.mistake, @trades, hour))
 
   var found = List<List<Mistake>>()
   for at, first in @candidates {
@@ -326,6 +351,11 @@ pub fn Search.triples(self, wanted: Int) -> List<List<Mistake>> {
     }
 
     if found.size >= wanted { break }
+    if not changes(first.mistake, @trades, hour) and not @has_suspect_after(first, suspects) {
+      proof skipping_misses_no_triple(self, at, suspects, hour)
+      continue
+    }
+
     for next in at + 1..@candidates.size {
       invariant found.size > 0 or every j in at + 1..next { @begin_no_triple(at, j) }
 

@@ -135,6 +135,65 @@ spec fn Search.begin_no_triple(self, i: Int, j: Int) -> Bool {
     )
 }
 
+// If the first of three mistakes leaves a differing hour alone, one of the other two changes it.
+proof fn one_of_three_changes(
+  made: [Mistake],
+  trades: [Trade],
+  comparison: Comparison,
+  hour: Hour,
+) {
+  require made.size == 3 and explains(made, trades, comparison)
+  require comparison.period.has(hour) and comparison.gap_at(hour) != 0
+  claim made[0].row < made[1].row < made[2].row
+  claim made[0].gap(trades, hour) != 0
+    or made[1].gap(trades, hour) != 0
+    or made[2].gap(trades, hour) != 0
+
+  prove explains_hour(made, trades, comparison, hour)
+}
+
+// `first` and these two have the right fingerprint together, and are about three trades.
+spec fn Search.add_up(self, first: Candidate, one: Candidate, other: Candidate) -> Bool {
+  first.fingerprint + one.fingerprint + other.fingerprint == @target
+    and one.mistake.row > first.mistake.row
+    and other.mistake.row > first.mistake.row
+    and one.mistake.row != other.mistake.row
+}
+
+proof fn skipping_misses_no_triple(search: Search, at: Int, suspects: [Candidate], hour: Hour) {
+  require 0 <= at < search.candidates.size
+
+  spec first = search.candidates[at]
+
+  require search.comparison.period.has(hour) and search.comparison.gap_at(hour) != 0
+  require first.mistake.gap(search.trades, hour) == 0
+  require every each in search.candidates {
+    each.mistake.gap(search.trades, hour) == 0 or suspects.has(each)
+  }
+
+  require every suspect in suspects {
+    every other in search.candidates { not search.add_up(first, suspect, other) }
+  }
+
+  claim every j in at + 1..search.candidates.size { search.begin_no_triple(at, j) }
+
+  prove every second in search.candidates {
+    every last in search.candidates {
+      first.fingerprint + second.fingerprint + last.fingerprint != search.target
+        or not explains(
+          [first.mistake, second.mistake] + [last.mistake],
+          search.trades,
+          search.comparison,
+        )
+    }
+  } by {
+    spec made = [first.mistake, second.mistake] + [last.mistake]
+    if explains(made, search.trades, search.comparison) {
+      one_of_three_changes(made, search.trades, search.comparison, hour)
+    }
+  }
+}
+
 proof fn no_single_is_missed(search: Search) {
   claim if search.is_dead_end([], search.target) { search.is_answer([], 1) }
 
