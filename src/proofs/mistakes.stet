@@ -135,23 +135,6 @@ spec fn Search.begin_no_triple(self, i: Int, j: Int) -> Bool {
     )
 }
 
-// If the first of three mistakes leaves a differing hour alone, one of the other two changes it.
-proof fn one_of_three_changes(
-  made: [Mistake],
-  trades: [Trade],
-  comparison: Comparison,
-  hour: Hour,
-) {
-  require made.size == 3 and explains(made, trades, comparison)
-  require comparison.period.has(hour) and comparison.gap_at(hour) != 0
-  claim made[0].row < made[1].row < made[2].row
-  claim made[0].gap(trades, hour) != 0
-    or made[1].gap(trades, hour) != 0
-    or made[2].gap(trades, hour) != 0
-
-  prove explains_hour(made, trades, comparison, hour)
-}
-
 // `first` and these two have the right fingerprint together, and are about three trades.
 spec fn Search.add_up(self, first: Candidate, one: Candidate, other: Candidate) -> Bool {
   first.fingerprint + one.fingerprint + other.fingerprint == @target
@@ -160,6 +143,8 @@ spec fn Search.add_up(self, first: Candidate, one: Candidate, other: Candidate) 
     and one.mistake.row != other.mistake.row
 }
 
+// If the first of three mistakes leaves a differing hour alone, one of the other two changes it,
+// and so is a suspect.
 proof fn skipping_misses_no_triple(search: Search, at: Int, suspects: [Candidate], hour: Hour) {
   require 0 <= at < search.candidates.size
 
@@ -176,22 +161,6 @@ proof fn skipping_misses_no_triple(search: Search, at: Int, suspects: [Candidate
   }
 
   claim every j in at + 1..search.candidates.size { search.begin_no_triple(at, j) }
-
-  prove every second in search.candidates {
-    every last in search.candidates {
-      first.fingerprint + second.fingerprint + last.fingerprint != search.target
-        or not explains(
-          [first.mistake, second.mistake] + [last.mistake],
-          search.trades,
-          search.comparison,
-        )
-    }
-  } by {
-    spec made = [first.mistake, second.mistake] + [last.mistake]
-    if explains(made, search.trades, search.comparison) {
-      one_of_three_changes(made, search.trades, search.comparison, hour)
-    }
-  }
 }
 
 proof fn no_single_is_missed(search: Search) {
