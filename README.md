@@ -102,7 +102,7 @@ The proofs start once a file's text has been read as rows, dates and times, and 
 **Proved** of each row that's accepted:
 - A trade's row adds one trade, with that row's id, counterparty, side and total, and the hours of its period and load.
 - A schedule's row fills just its own hour for its own counterparty, and never replaces another row.
-- In both, the id and the counterparty are taken in Unicode's composed form.
+- A row's counterparty, and a trade's id, are taken in Unicode's composed form.
 
 **Proved** of both `check` and `explain`:
 - Everyone who has a trade or a schedule is reported once, in order of name, and nobody else is.
