@@ -26,6 +26,8 @@ Stadtwerke: the schedule differs in 25 hours
 
 Each line of a table is a run: consecutive hours in which theirs minus ours is the same amount, shown under "each hour".
 
+Below the table, `check` lists every single mistake that would explain all of the differences, so a schedule with two mistakes usually gets no explanation. An omitted trade is one of ours that their schedule leaves out. A shifted hour is one of three things, an hour early or late: one trade; a *shifted stretch*, in which each hour has its neighbor's quantity; or a *move*, in which all that's due in one or more consecutive hours is taken out and added an hour away.
+
 | Command | What it prints |
 |-|-|
 | `check TRADES SCHEDULES...` | The report above. It compares every hour, or with `--period` just one quarter, month, day, block or hour |
@@ -57,7 +59,6 @@ A mistake is one of our trades that they have left out, booked twice, put on the
 
 - **An explanation has at most three mistakes,** each about a different trade. Four or more aren't looked for, though they may show up day by day.
 - **An explanation may fit by coincidence.** It says what would give their schedule, and not what they did. That's likelier with round quantities, many trades in an hour, or few compared hours.
-- **A trade that only they have booked is never named.** It gets no explanation, or one that blames our trades by coincidence.
 
 ## The files
 
@@ -86,6 +87,14 @@ A block is a day, a space, and a start and an end with a hyphen between them. Th
 - `--period` takes a block too, as in `--period '2027-10-05 08:00-12:00'`. A schedule's row doesn't.
 - A block across a clock change has the hours that really pass: `00:00-06:00` has five in spring, and seven in autumn.
 - On those two days, a block can't start or end at a plain `02:00`. In autumn, add the mark, as in `00:00-02:00A` or `02:00B-06:00`. In spring there's no such time, so write `03:00`.
+
+## Limits
+
+- A trade that only they have booked is never named. `check` and `explain` give no explanation, or blame our trades by coincidence, as when we have an opposite one.
+- A counterparty with no schedule is compared with zero, so `check` may say that it left out its only trade.
+- A flat load that's late for all of `--period` isn't explained as a shift if its trade began earlier, even if there's only one. If it's two or three trades that begin with the period, `explain` names them.
+- A clock table that gives local times, or the offset before each change, is believed.
+- A file that's cut off inside its last number is believed.
 
 ## How sure it is
 
