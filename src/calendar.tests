@@ -43,7 +43,7 @@ test "what glibc would let through is refused" {
   ) is none
 }
 
-test "other mistakes are refused" {
+test "a malformed period is refused" {
   expect read_period(
     each(
       "",

@@ -11,7 +11,7 @@ fn span_of(period: Str?) -> Span {
 }
 
 // Their schedule is the net of the trades as they have booked them.
-fn explain(our_rows: Str, their_rows: Str, period: Str? = none) -> List<Explanation> {
+fn found_by_check(our_rows: Str, their_rows: Str, period: Str? = none) -> List<Explanation> {
   ours = trades(our_rows)
   find(
     ours,
@@ -22,34 +22,34 @@ fn explain(our_rows: Str, their_rows: Str, period: Str? = none) -> List<Explanat
 
 test "an omitted trade is named, odd kilowatt-hours and all" {
   all = quarter + month + hour_sold
-  expect explain(all, month + hour_sold) == [:trade("Q", :omitted)]
-  expect explain(all, quarter + hour_sold) == [:trade("M", :omitted)]
-  expect explain(all, quarter + month) == [:trade("H", :omitted)]
+  expect found_by_check(all, month + hour_sold) == [:trade("Q", :omitted)]
+  expect found_by_check(all, quarter + hour_sold) == [:trade("M", :omitted)]
+  expect found_by_check(all, quarter + month) == [:trade("H", :omitted)]
 }
 
 test "two omitted trades, or one that's a kilowatt-hour off, explain nothing" {
-  expect explain(quarter + month + hour_sold, quarter) == []
-  expect explain(quarter + month, "{quarter}X,A,buy,2027-10-01 08:00,base,1") == []
+  expect found_by_check(quarter + month + hour_sold, quarter) == []
+  expect found_by_check(quarter + month, "{quarter}X,A,buy,2027-10-01 08:00,base,1") == []
 }
 
 test "a trade that's missing from one day is omitted only if that day is all that's compared" {
   theirs = "D,A,buy,2027-11-01,base,240"
   ours = "M,A,buy,2027-11,base,7200\nX,A,buy,2027-11,base,720"
-  expect explain(ours, theirs, "2027-11-01") == [:trade("X", :omitted)]
-  expect explain(ours, "{ours}\nD,A,sell,2027-11-01,base,24") == []
+  expect found_by_check(ours, theirs, "2027-11-01") == [:trade("X", :omitted)]
+  expect found_by_check(ours, "{ours}\nD,A,sell,2027-11-01,base,24") == []
 }
 
 test "a trade in the wrong one of the repeated hours is shifted" {
   theirs = "{quarter}H,A,sell,2027-10-31 02:00A,base,40"
-  expect explain(quarter + hour_sold, theirs).has(:trade("H", :shifted(:early)))
+  expect found_by_check(quarter + hour_sold, theirs).has(:trade("H", :shifted(:early)))
 }
 
-test "a trade that's two hours off isn't" {
-  expect explain(hour_sold, "H,A,sell,2027-10-31 04:00,base,40") == []
+test "a trade that's two hours off isn't named as shifted" {
+  expect found_by_check(hour_sold, "H,A,sell,2027-10-31 04:00,base,40") == []
 }
 
 test "a schedule that agrees needs no explanation" {
-  expect explain(quarter + hour_sold, quarter, "2027-11") == []
+  expect found_by_check(quarter + hour_sold, quarter, "2027-11") == []
 }
 
 // Lays both sides' quantities on the hours from `first`, with no trades to blame.
@@ -75,7 +75,7 @@ test "a whole schedule may be early or late" {
   expect shifts(ordinary_day, [0, 5, 5, 8, 0], [5, 5, 8, 0, 0]) == "0..4 early"
 }
 
-test "so may a part of one, on top of a flat load" {
+test "a part of a schedule may be shifted, on top of a flat load" {
   expect shifts(ordinary_day, [3, 5, 8, 3, 3], [3, 3, 5, 8, 3]) == "1..4 late"
 }
 

@@ -1,6 +1,14 @@
 // These tests run the real main on a simulated machine, with the real C code.
 import server/scenarios { CommandResult, run_command, write_file }
-import ./samples { german_changes, german_rows, trades_header, weekday_peak }
+import ./samples { german_changes, german_rows, schedule_header, trades_header, weekday_peak }
+
+const hourly_trades = """
+  1,Nord,buy,2027-10-31 02:00B,base,50
+  2,Süd,sell,2027-10-31 02:00B,base,20
+  3,Nord,sell,2027-10-31 02:00B,base,5
+  4,Nord,buy,2027-10-31 02:00A,base,7
+  5,Süd,sell,2027-10-31 02:00A,base,7
+  """
 
 fn with_trades(trades: Str, scene: fn()) {
   scenarios.run(main, autostart: false, () => {
@@ -13,6 +21,23 @@ fn with_trades(trades: Str, scene: fn()) {
 
 fn powerhours(arguments: Str) -> CommandResult {
   run_command("{arguments} --clock clock --peak peak")
+}
+
+fn write_schedule(rows: Str, file: Str = "schedule") { write_file(file, schedule_header + rows) }
+
+// Runs `check` or `explain`, with any options, against a schedule that has these rows.
+fn run_against(command: Str, rows: Str) -> CommandResult {
+  write_schedule(rows)
+  powerhours("{command} trades schedule")
+}
+
+// A schedule's rows for the whole hours from `first` up to `end`, on a day.
+fn flat_rows(day: Str, first: Int, end: Int, kwh: Int) -> Text {
+  List.filled_by(end - first, i => "Nordkraft,{day} {(first + i).zero_pad(2)}:00,{kwh}").join("\n")
+}
+
+fn differences(report: Str) -> CommandResult {
+  CommandResult { exit_code: 1, stdout: "{report}\n" }
 }
 
 fn refusal(message: Str) -> CommandResult {
@@ -71,7 +96,7 @@ test "a clock table that has lost a year is refused" with scenarios {
 
 test "every command refuses a lost year, even if nothing lies in it" with scenarios {
   with_trades("H1,Nord,buy,2027-01-15 10:00,base,7", () => {
-    write_file("schedule", "counterparty,hour,kwh\nNord,2027-01-15 10:00,7")
+    write_schedule("Nord,2027-01-15 10:00,7")
     write_file("clock", "{german_changes}\n2029-10-28 01:00,+01:00\n2030-03-31 01:00,+02:00")
     command = each(
       "hours trades",
@@ -96,7 +121,7 @@ test "the row after a lost year is named, before any trade is looked at" with sc
   )
 
   with_trades("1,Nord,buy,{period},base,500", () => {
-    write_file("schedule", "counterparty,hour,kwh\nNord,2027-10-31 02:00,500")
+    write_schedule("Nord,2027-10-31 02:00,500")
     write_clock(german_rows[..first_lost] + german_rows[first_lost + 2..])
     expect powerhours(command) == lost_rows(line)
   })
@@ -104,20 +129,11 @@ test "the row after a lost year is named, before any trade is looked at" with sc
 
 test "a table of several whole years gives the long day its repeated hour" with scenarios {
   with_trades("Q1,Nord,buy,2027-Q4,base,22090000", () => {
-    write_file("schedule", "counterparty,hour,kwh\nNord,2027-10-31 02:00B,10000")
     write_clock(german_rows)
-    expect powerhours("check trades schedule --period '2027-10-31 02:00B'")
+    expect run_against("check --period '2027-10-31 02:00B'", "Nord,2027-10-31 02:00B,10000")
       == CommandResult { stdout: "Nord: the schedule agrees\n" }
   })
 }
-
-const hourly_trades = """
-  1,Nord,buy,2027-10-31 02:00B,base,50
-  2,Süd,sell,2027-10-31 02:00B,base,20
-  3,Nord,sell,2027-10-31 02:00B,base,5
-  4,Nord,buy,2027-10-31 02:00A,base,7
-  5,Süd,sell,2027-10-31 02:00A,base,7
-  """
 
 test "net keeps counterparties apart, and position adds them up" with scenarios {
   with_trades(hourly_trades, () => {
@@ -134,11 +150,6 @@ test "net keeps counterparties apart, and position adds them up" with scenarios 
   })
 }
 
-fn check_against(schedule: Str) -> CommandResult {
-  write_file("schedule", "counterparty,hour,kwh\n{schedule}")
-  powerhours("check trades schedule")
-}
-
 test "our own net is a schedule that agrees" with scenarios {
   with_trades(hourly_trades, () => {
     write_file("net", powerhours("net trades").stdout)
@@ -153,7 +164,7 @@ test "our own net is a schedule that agrees" with scenarios {
 test "a name that needs quotes survives net, and each schedule may have a file" with scenarios {
   with_trades("{hourly_trades}\n6,\"West, \"\"W\"\"\",buy,2027-10-31 03:00,base,9", () => {
     net = powerhours("net trades").stdout
-    for index, row in net.lines()[1..] { write_file("s{index}", "counterparty,hour,kwh\n{row}") }
+    for index, row in net.lines()[1..] { write_schedule(row, "s{index}") }
     expect powerhours("check trades s0 s1 s2 s3 s4") == CommandResult {
       stdout: """
         Nord: the schedule agrees
@@ -167,12 +178,12 @@ test "a name that needs quotes survives net, and each schedule may have a file" 
 
 test "check reports runs, a missing schedule and a stranger's" with scenarios {
   with_trades("{hourly_trades}\n6,West,buy,2027-Q1,base,9\n7,West,sell,2027-Q1,base,9", () => {
-    result = check_against("""
+    schedule = """
       Nord,2027-10-31 02:00A,8
       Nord,2027-10-31 02:00B,46
       Ost,2027-01-01 00:00,-3
-      """)
-
+      """
+    result = run_against("check", schedule)
     expect result.exit_code == 1
     expect result.stdout == """
       Nord: the schedule differs in 2 hours
@@ -196,7 +207,7 @@ test "check reports runs, a missing schedule and a stranger's" with scenarios {
 
 test "--period compares a short schedule with part of a long trade" with scenarios {
   with_trades("Q1,Nord,buy,2027-Q4,base,22090", () => {
-    expect check_against("Nord,2027-10-31 02:00B,10\nNord,2027-11-01 00:00,3").stdout
+    expect run_against("check", "Nord,2027-10-31 02:00B,10\nNord,2027-11-01 00:00,3").stdout
       .starts_with("Nord: the schedule differs in 2208 hours\n")
     expect powerhours("check trades schedule --period '2027-10-31 02:00B'")
       == CommandResult { stdout: "Nord: the schedule agrees\n" }
@@ -215,20 +226,18 @@ test "an option that's given twice is refused" with scenarios {
       ("--clock clock", "--clock"),
     )
 
-    write_file("schedule", "counterparty,hour,kwh\n")
-    expect powerhours("check trades schedule {extra}")
-      == refusal("{option} was given twice (see --help)")
+    expect run_against("check {extra}", "") == refusal("{option} was given twice (see --help)")
   })
 }
 
 test "check names each trade that would explain the differences" with scenarios {
   with_trades("{hourly_trades}\n6,Süd,sell,2027-10-31 02:00A,base,7", () => {
-    result = check_against("""
+    schedule = """
       Nord,2027-10-31 02:00B,52
       Süd,2027-10-31 02:00A,-7
       Süd,2027-10-31 02:00B,-20
-      """)
-
+      """
+    result = run_against("check", schedule)
     expect result.stdout == """
       Nord: the schedule differs in 2 hours
         first hour         last hour          hours  our kWh  their kWh  each hour
@@ -248,7 +257,7 @@ test "check names each trade that would explain the differences" with scenarios 
 
 test "check says when everything is an hour late" with scenarios {
   with_trades("1,Nord,buy,2027-10-31 02:00A,base,5\n2,Nord,buy,2027-10-31 02:00B,base,8", () => {
-    result = check_against("Nord,2027-10-31 02:00B,5\nNord,2027-10-31 03:00,8")
+    result = run_against("check", "Nord,2027-10-31 02:00B,5\nNord,2027-10-31 03:00,8")
     expect result.exit_code == 1
     expect result.stdout.lines().last()
       == "  Explained by a shifted hour: "
@@ -276,35 +285,27 @@ test "check says when an hour has been put on top of the one before it" with sce
 test "the largest trade can be compared with the largest opposite schedule" with scenarios {
   most = "1000000000000000000"
   with_trades("1,Nord,buy,2027-06-01 00:00,base,{most}", () => {
-    result = check_against("Nord,2027-06-01 00:00,-{most}")
+    result = run_against("check", "Nord,2027-06-01 00:00,-{most}")
     expect result.exit_code == 1
     expect result.stdout.contains("1  {most}  -{most}  -2000000000000000000\n")
   })
 }
 
-fn explain_against(schedule: Str, options: Str = "") -> CommandResult {
-  write_file("schedule", "counterparty,hour,kwh\n{schedule}")
-  powerhours("explain trades schedule {options}")
-}
-
-fn differences(report: Str) -> CommandResult {
-  CommandResult { exit_code: 1, stdout: "{report}\n" }
-}
-
 test "explain says no more of a schedule that agrees or is missing" with scenarios {
   with_trades(hourly_trades, () => {
     nord = "Nord,2027-10-31 02:00A,7\nNord,2027-10-31 02:00B,45"
-    expect explain_against(nord, "--period '2027-10-31 02:00A'")
+    expect run_against("explain --period '2027-10-31 02:00A'", nord)
       == differences("Nord: the schedule agrees\nSüd: no schedule, but power is due in 1 hour")
-    expect explain_against("{nord}\nNord,2027-11-01 00:00,0", "--period 2027-11") == CommandResult {
-      stdout: "Nord: the schedule agrees\nSüd: no schedule, and nothing is due\n",
-    }
+    expect run_against("explain --period 2027-11", "{nord}\nNord,2027-11-01 00:00,0")
+      == CommandResult {
+        stdout: "Nord: the schedule agrees\nSüd: no schedule, and nothing is due\n",
+      }
   })
 }
 
 test "explain refuses a repeated hour with no mark" with scenarios {
   with_trades("H1,Nordkraft,buy,2027-10-31 02:00A,base,4000", () => {
-    expect explain_against("Nordkraft,2027-10-31 02:00,4000") == refusal(
+    expect run_against("explain", "Nordkraft,2027-10-31 02:00,4000") == refusal(
       "schedule: line 2: 2027-10-31 02:00 comes twice, as the clocks go back: "
         + "add A for the first or B for the second"
     )
@@ -329,13 +330,8 @@ test "explain prints three lines at most, in the order of the trades' rows" with
   )
 
   with_trades(trades, () => {
-    expect explain_against("Nordkraft,2027-10-05 09:00,{kwh}") == differences(expected)
+    expect run_against("explain", "Nordkraft,2027-10-05 09:00,{kwh}") == differences(expected)
   })
-}
-
-// A schedule's rows for the whole hours from `first` up to `end`, on a day.
-fn flat_rows(day: Str, first: Int, end: Int, kwh: Int) -> Text {
-  List.filled_by(end - first, i => "Nordkraft,{day} {(first + i).zero_pad(2)}:00,{kwh}").join("\n")
 }
 
 test "explain counts a stretch or a move as one mistake, and names it last" with scenarios {
@@ -354,7 +350,7 @@ test "explain counts a stretch or a move as one mistake, and names it last" with
     Stadtwerke,2027-10-31 11:00,-2750
     """
   with_trades(trades, () => {
-    expect explain_against(schedule, "--period 2027-10-31") == differences("""
+    expect run_against("explain --period 2027-10-31", schedule) == differences("""
       Nordkraft: the schedule differs in 2 hours
         Explained by 1 mistake: they have trade H1 one hour early.
         Or by 1 mistake: from 2027-10-31 02:00A to 2027-10-31 02:00B they have everything one hour early.
@@ -374,7 +370,7 @@ test "explain names two omitted trades, weeks apart" with scenarios {
     """
   with_trades(trades, () => {
     schedule = "Nordkraft,2027-10-20 12:00,-700\nAlpenstrom,2027-10-05 09:00,300"
-    expect explain_against(schedule) == differences("""
+    expect run_against("explain", schedule) == differences("""
       Alpenstrom: the schedule agrees
       Nordkraft: the schedule differs in 2 hours
         Explained by 2 mistakes: they have left out trade H1; they have left out trade H3.
@@ -399,7 +395,7 @@ test "explain names three mistakes that overlap, and cancel in one hour" with sc
     {flat_rows("2027-10-31", 16, 24, 9000)}
     """
   with_trades(trades, () => {
-    expect explain_against(schedule, "--period 2027-10-31") == differences("""
+    expect run_against("explain --period 2027-10-31", schedule) == differences("""
       Nordkraft: the schedule differs in 24 hours
         Explained by 3 mistakes: they have trade H2 on the wrong side; they have trade D1 twice; they have trade H1 one hour late.
       """)
@@ -415,7 +411,7 @@ test "explain orders lines by their first mistake, and then their second" with s
     """
   with_trades(trades, () => {
     schedule = "Stadtwerke,2027-10-05 09:00,1000\nStadtwerke,2027-10-05 11:00,5000"
-    expect explain_against(schedule) == differences("""
+    expect run_against("explain", schedule) == differences("""
       Stadtwerke: the schedule differs in 2 hours
         Explained by 2 mistakes: they have left out trade S1; they have left out trade S2.
         Or by 2 mistakes: they have left out trade S2; they have left out trade S3.
@@ -430,7 +426,7 @@ test "explain finds mistakes in the largest trades" with scenarios {
     3,Nord,buy,2027-06-01 00:00,base,7
     """
   with_trades(trades, () => {
-    expect explain_against("Nord,2027-06-01 00:00,-1000000000000000000") == differences("""
+    expect run_against("explain", "Nord,2027-06-01 00:00,-1000000000000000000") == differences("""
       Nord: the schedule differs in 1 hour
         Explained by 3 mistakes: they have trade 1 on the wrong side; they have trade 2 on the wrong side; they have trade 3 on the wrong side.
       """)
@@ -440,7 +436,7 @@ test "explain finds mistakes in the largest trades" with scenarios {
 test "explain never names a trade that only they have booked" with scenarios {
   with_trades("H1,Nordkraft,buy,2027-10-05 09:00,base,4000", () => {
     schedule = "{flat_rows("2027-10-05", 9, 11, 4000)}\nStadtwerke,2027-10-05 09:00,-100"
-    expect explain_against(schedule, "--period 2027-10-05") == differences("""
+    expect run_against("explain --period 2027-10-05", schedule) == differences("""
       Nordkraft: the schedule differs in 1 hour
         No explanation fits all of these hours.
       Stadtwerke: the schedule differs in 1 hour
@@ -462,7 +458,7 @@ test "explain goes on day by day, and groups days with the same lines" with scen
     {flat_rows("2027-10-25", 0, 24, 10000)}
     """
   with_trades(trades, () => {
-    expect explain_against(schedule, "--period 2027-10") == differences("""
+    expect run_against("explain --period 2027-10", schedule) == differences("""
       Nordkraft: the schedule differs in 721 hours
         No explanation fits all of these hours.
         2027-10-01 to 2027-10-14: differs in 336 hours
@@ -481,7 +477,7 @@ test "explain goes on day by day, and groups days with the same lines" with scen
   })
 }
 
-test "four mistakes are too many, and each day is judged by its own hours" with scenarios {
+test "explain finds four mistakes only day by day, judging each by its own hours" with scenarios {
   trades = """
     D1,Nordkraft,buy,2027-03-28,base,2300
     H1,Nordkraft,sell,2027-03-29 23:00,base,700
@@ -490,7 +486,7 @@ test "four mistakes are too many, and each day is judged by its own hours" with 
     """
   with_trades(trades, () => {
     schedule = "Nordkraft,2027-03-30 00:00,-700\nNordkraft,2027-04-03 06:00,90"
-    expect explain_against(schedule) == differences("""
+    expect run_against("explain", schedule) == differences("""
       Nordkraft: the schedule differs in 38 hours
         No explanation fits all of these hours.
         2027-03-28: differs in 23 hours
@@ -508,7 +504,7 @@ test "four mistakes are too many, and each day is judged by its own hours" with 
   })
 }
 
-test "days aren't listed for an hour, a block or a day, even the long one" with scenarios {
+test "explain lists no days for an hour, a block or a day, even the long one" with scenarios {
   (period, days) = each(
     ("'2027-10-31 02:00B'", ""),
     ("'2027-10-31 00:00-24:00'", ""),
@@ -517,22 +513,23 @@ test "days aren't listed for an hour, a block or a day, even the long one" with 
   )
 
   with_trades("", () => {
-    expect explain_against("Nord,2027-10-31 02:00B,1", "--period {period}") == differences(
+    expect run_against("explain --period {period}", "Nord,2027-10-31 02:00B,1") == differences(
       "Nord: the schedule differs in 1 hour\n  No explanation fits all of these hours.{days}"
     )
   })
 }
 
-test "the first and the last day that the clock table covers can be listed" with scenarios {
+test "explain can list the first and the last day that the clock table covers" with scenarios {
   with_trades("", () => {
-    expect explain_against("Nord,2026-10-26 00:00,1\nNord,2028-03-25 23:00,1") == differences("""
-      Nord: the schedule differs in 2 hours
-        No explanation fits all of these hours.
-        2026-10-26: differs in 1 hour
+    expect run_against("explain", "Nord,2026-10-26 00:00,1\nNord,2028-03-25 23:00,1")
+      == differences("""
+        Nord: the schedule differs in 2 hours
           No explanation fits all of these hours.
-        2028-03-25: differs in 1 hour
-          No explanation fits all of these hours.
-      """)
+          2026-10-26: differs in 1 hour
+            No explanation fits all of these hours.
+          2028-03-25: differs in 1 hour
+            No explanation fits all of these hours.
+        """)
   })
 }
 
@@ -585,7 +582,7 @@ test "a block that's left out is one omitted trade" with scenarios {
     B2,Nordkraft,buy,2027-10-05 10:00-13:00,base,900
     """
   with_trades(trades, () => {
-    expect check_against(flat_rows("2027-10-05", 10, 13, 300)) == differences("""
+    expect run_against("check", flat_rows("2027-10-05", 10, 13, 300)) == differences("""
       Nordkraft: the schedule differs in 4 hours
         first hour        last hour         hours  our kWh  their kWh  each hour
         2027-10-05 08:00  2027-10-05 11:00      4     4600        600      -1000
@@ -608,7 +605,7 @@ test "--period takes a block, and explain then lists no days" with scenarios {
     Stadtwerke,2027-10-05 20:00,9
     """
   with_trades(trades, () => {
-    expect explain_against(schedule, "--period '2027-10-05 16:00-20:00'") == differences("""
+    expect run_against("explain --period '2027-10-05 16:00-20:00'", schedule) == differences("""
       Nordkraft: the schedule differs in 4 hours
         Explained by 2 mistakes: they have trade B1 twice; they have trade B2 on the wrong side.
       Stadtwerke: the schedule differs in 1 hour
@@ -641,7 +638,7 @@ test "a block that can't be delivered as written is refused" with scenarios {
 
 test "--period refuses a block that ends at a repeated hour with no mark" with scenarios {
   with_trades("", () => {
-    expect explain_against("", "--period '2027-10-31 00:00-02:00'") == refusal(
+    expect run_against("explain --period '2027-10-31 00:00-02:00'", "") == refusal(
       "--period: 2027-10-31 02:00 comes twice, as the clocks go back: "
         + "add A for the first or B for the second"
     )
@@ -651,7 +648,7 @@ test "--period refuses a block that ends at a repeated hour with no mark" with s
 test "a schedule's row can't be a block, even of one hour" with scenarios {
   block = each("2027-10-05 08:00-10:00", "2027-10-05 08:00-09:00")
   with_trades("B1,Nordkraft,buy,{block},base,2000", () => {
-    expect check_against("Nordkraft,{block},1000")
+    expect run_against("check", "Nordkraft,{block},1000")
       == refusal("schedule: line 2: \"{block}\" isn't an hour such as 2027-10-31 14:00")
   })
 }
@@ -667,8 +664,7 @@ test "a period with nothing in it is refused" with scenarios {
   )
 
   with_trades(trade, () => {
-    write_file("schedule", "counterparty,hour,kwh\n{schedule}")
-    expect powerhours("{each("check", "explain")} trades schedule --period {period}")
+    expect run_against("{each("check", "explain")} --period {period}", schedule)
       == nothing_to_compare()
   })
 }
@@ -677,10 +673,10 @@ fn nothing_to_compare() -> CommandResult {
   refusal("nothing to compare: no trade and no schedule has any of the compared hours")
 }
 
-test "so are files with no rows, unless something else is wrong" with scenarios {
+test "files with no rows have nothing to compare, unless something else is wrong" with scenarios {
   with_trades("", () => {
-    expect check_against("") == nothing_to_compare()
-    expect explain_against("") == nothing_to_compare()
+    expect run_against("check", "") == nothing_to_compare()
+    expect run_against("explain", "") == nothing_to_compare()
     expect powerhours("check trades schedule lost") == refusal("lost: no such file or folder")
   })
 }
@@ -688,22 +684,20 @@ test "so are files with no rows, unless something else is wrong" with scenarios 
 test "anyone's row of 0 kWh is something to compare" with scenarios {
   with_trades("H1,Nordkraft,buy,2027-10-31 14:00,base,4000", () => {
     rows = "Nordkraft,2027-10-31 14:00,3000\nStadtwerke,2027-10-05 23:00,0"
-    write_file("schedule", "counterparty,hour,kwh\n{rows}")
-    expect powerhours("{each("check", "explain")} trades schedule --period 2027-10-05")
-      == CommandResult {
-        stdout: "Nordkraft: the schedule agrees\nStadtwerke: the schedule agrees\n",
-      }
+    expect run_against("{each("check", "explain")} --period 2027-10-05", rows) == CommandResult {
+      stdout: "Nordkraft: the schedule agrees\nStadtwerke: the schedule agrees\n",
+    }
   })
 }
 
-test "so are trades that cancel, and an hour in which a trade's share is 0" with scenarios {
+test "trades that cancel, or a trade's share of 0 kWh, are something to compare" with scenarios {
   trades = each(
     "1,Nord,buy,2027-10-05,base,24\n2,Nord,sell,2027-10-05,base,24",
     "1,Nord,buy,2027-10,base,1",
   )
 
   with_trades(trades, () => {
-    expect explain_against("", "--period 2027-10-05")
+    expect run_against("explain --period 2027-10-05", "")
       == CommandResult { stdout: "Nord: no schedule, and nothing is due\n" }
   })
 }
@@ -731,7 +725,7 @@ test "ditto marks can't hide a trade" with scenarios {
   })
 }
 
-test "nor can they hide a row of any other file" with scenarios {
+test "ditto marks can't hide a row of a schedule, peak hours or a clock table" with scenarios {
   (file, text) = each(
     (
       "schedule",
@@ -756,7 +750,7 @@ test "two spellings of a name are one, printed and ordered in the composed form"
     """
   with_trades(trades, () => {
     expect powerhours("net trades").stdout.lines()[1] == "M\u{fc}nchen,2027-10-05 08:00,600"
-    expect explain_against("Mu\u{308}nchen,2027-10-05 08:00,600\nMvv,2027-10-05 08:00,5")
+    expect run_against("explain", "Mu\u{308}nchen,2027-10-05 08:00,600\nMvv,2027-10-05 08:00,5")
       == differences("""
         Mvv: the schedule agrees
         M\u{fc}nchen: the schedule differs in 1 hour
@@ -822,8 +816,8 @@ test "how a name is spelled never changes an answer" (
       answers.push([
         powerhours("hours trades"),
         powerhours("net trades"),
-        check_against(rows.join("")),
-        explain_against(rows.join("")),
+        run_against("check", rows.join("")),
+        run_against("explain", rows.join("")),
       ])
     }
 
@@ -851,8 +845,8 @@ test "two extra columns may have one name" with scenarios {
 table InputFile | text: Str {
   clock         | german_changes
   peak          | weekday_peak
-  trades        | "id,counterparty,side,period,load,kwh\nM,A,buy,2027-10,peak,9\nH,A,sell,2027-10-31 02:00B,base,5"
-  schedule      | "counterparty,hour,kwh\nA,2027-10-31 02:00A,-5"
+  trades        | trades_header + "M,A,buy,2027-10,peak,9\nH,A,sell,2027-10-31 02:00B,base,5"
+  schedule      | schedule_header + "A,2027-10-31 02:00A,-5"
 }
 
 // Changes one byte of a valid file, or cuts the file off there.

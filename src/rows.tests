@@ -43,7 +43,7 @@ test "a row is refused if two of its lines each have a whole row's commas" {
   expect outcome("{header}\nx,x,n,1,\"x, y\",\"one\ntwo\",\"a, b, c, d, e\"") == "n=1;"
 }
 
-test "so is a header whose lines could be rows, unless a row on one line has all its cells" {
+test "a header whose lines could be rows is refused, unless a row on one line has all its cells" {
   header = "a,name,value,\"\n\",n,1,x"
   expect outcome(header)
     == "line 1: two of this row's lines could each be a row, so a stray quote may be hiding rows"
@@ -56,7 +56,7 @@ test "a name can't hold anything that would move the cursor" {
   }
 }
 
-test "nor can it hold a line break or a change of direction from outside ASCII" {
+test "a name can't hold a line break or a change of direction from outside ASCII" {
   expect name("id", "A{each("\u{85}", "\u{9b}", "\u{2028}", "\u{202e}")}B") fails Refusal {
     message: "the id has a control character",
   }
@@ -94,7 +94,7 @@ table Typed | text: Str {
   quoted    | "\"x, y\""
 }
 
-test "the same goes for stray quotes in any column, and in the header" (
+test "with stray quotes in any column or the header, each row is counted or the file is refused" (
   rows: List<[Typed; 4]>,
   last_name: Typed,
 ) {

@@ -30,6 +30,8 @@ pub const weekday_peak = "days,from,to\nMon-Fri,08:00,20:00\n"
 
 pub const trades_header = "id,counterparty,side,period,load,kwh\n"
 
+pub const schedule_header = "counterparty,hour,kwh\n"
+
 pub fn trades(rows: Str) -> List<Trade> {
   book.read(trades_header + rows, germany(), peak.read(weekday_peak))
 }

@@ -1,8 +1,8 @@
-import ./samples { germany }
+import ./samples { germany, schedule_header }
 
 fn from_files(files: [Str]) -> Schedules {
   var schedules = Schedules.new()
-  for file in files { schedules.read("counterparty,hour,kwh\n{file}", germany()) }
+  for file in files { schedules.read(schedule_header + file, germany()) }
   schedules
 }
 
