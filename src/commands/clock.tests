@@ -98,6 +98,19 @@ test "a block that can't be delivered as written is refused" with scenarios {
   })
 }
 
+test "a block may start at a marked hour, but not end at the same one unmarked" with scenarios {
+  trades = """
+    B1,Nord,buy,2027-10-31 02:00B-06:00,base,50
+    B2,Nord,buy,2027-10-31 00:00-02:00,base,20
+    """
+  with_trades(trades, () => {
+    expect powerhours("hours trades") == refusal(
+      "trades: line 3: 2027-10-31 02:00 comes twice, as the clocks go back: "
+        + "add A for the first or B for the second"
+    )
+  })
+}
+
 test "--period refuses a block that ends at a repeated hour with no mark" with scenarios {
   with_trades("", () => {
     expect run_against("explain --period '2027-10-31 00:00-02:00'", "") == refusal(

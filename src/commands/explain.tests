@@ -108,6 +108,27 @@ test "explain never names a trade that only they have booked" with scenarios {
   })
 }
 
+test "explain names a flat load as late only if its trades begin with the period" with scenarios {
+  trades = """
+    Q1,Nord,buy,2027-Q4,base,22090
+    D1,Ost,buy,2027-10-05,base,240
+    D2,West,buy,2027-10-05,base,168
+    D3,West,buy,2027-10-05,base,72
+    """
+  late = flat_rows("2027-10-05", 1, 24, 10)
+  schedule = ["Nord", "Ost", "West"].map(name => late.replace("Nordkraft", name)).join("\n")
+  with_trades(trades, () => {
+    expect run_against("explain --period 2027-10-05", schedule) == differences("""
+      Nord: the schedule differs in 1 hour
+        No explanation fits all of these hours.
+      Ost: the schedule differs in 1 hour
+        Explained by 1 mistake: they have trade D1 one hour late.
+      West: the schedule differs in 1 hour
+        Explained by 2 mistakes: they have trade D2 one hour late; they have trade D3 one hour late.
+      """)
+  })
+}
+
 test "explain prints three lines at most, in the order of the trades' rows" with scenarios {
   three = """
     Z9,Nordkraft,sell,2027-10-05 09:00,base,1000

@@ -1,6 +1,6 @@
 // Wrong options, and files that are odd or damaged.
 import server/scenarios { CommandResult, run_command, write_file }
-import /src/main { powerhours, refusal, run_against, with_trades }
+import /src/main { powerhours, refusal, run_against, with_trades, write_schedule }
 import /src/samples { german_changes, schedule_header, trades_header, weekday_peak }
 
 fn hides_rows(file: Str, line: Int) -> CommandResult {
@@ -38,6 +38,15 @@ test "a refusal names its file and line, and prints no hours" with scenarios {
     expect powerhours("hours lost") == refusal("lost: no such file or folder")
     expect powerhours("hours peak") == refusal("peak: the first line has no column named id")
     expect run_command("hours trades").exit_code == 2
+  })
+}
+
+test "an hour that's in two files of schedules is refused in the second" with scenarios {
+  with_trades("H1,Nord,buy,2027-10-05 08:00,base,5", () => {
+    write_schedule("Nord,2027-10-05 08:00,5", "first")
+    write_schedule("Nord,2027-10-05 09:00,0\nNord,2027-10-05 08:00,5", "second")
+    expect powerhours("check trades first second")
+      == refusal("second: line 3: Nord's schedule already has 2027-10-05 08:00")
   })
 }
 
@@ -87,6 +96,24 @@ test "ditto marks can't hide a row of a schedule, peak hours or a clock table" w
   with_trades("H1,Nord,buy,2027-10-31 14:00,base,4000", () => {
     write_file(file, text)
     expect powerhours("check trades schedule") == hides_rows(file, 2)
+  })
+}
+
+test "ditto marks can't hide a row by splitting it over several cells" with scenarios {
+  with_trades("H1,Nord,buy,2027-10-05 08:00,base,5", () => {
+    write_file(
+      "schedule",
+      """
+        a,b,counterparty,hour,kwh,c,d,e
+        x,x,Nord,2027-10-05 08:00,5,",","
+        ",",Nord,2027-10-05 09:00,7,x,x,"
+        """,
+    )
+
+    expect powerhours("check trades schedule") == refusal(
+      "schedule: line 2: two of this row's lines could each be a row, "
+        + "so a stray quote may be hiding rows"
+    )
   })
 }
 

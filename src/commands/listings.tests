@@ -74,3 +74,40 @@ test "net keeps counterparties apart, and position adds them up" with scenarios 
       == CommandResult { stdout: "hour,kwh\n2027-10-31 02:00A,0\n2027-10-31 02:00B,25\n" }
   })
 }
+
+test "net lists counterparties by their first trade, and position by the hour" with scenarios {
+  trades = """
+    S1,Stadtwerke,sell,2027-10-31 01:00-04:00,base,402
+    N1,"Nord, AG",buy,2027-10-31 02:00B,base,100
+    N2,"Nord, AG",buy,2027-03-28 01:00-04:00,base,15
+    S2,Stadtwerke,buy,2027-10-31 03:00,base,100
+    """
+  with_trades(trades, () => {
+    expect powerhours("net trades") == CommandResult {
+      stdout: """
+        counterparty,hour,kwh
+        Stadtwerke,2027-10-31 01:00,-101
+        Stadtwerke,2027-10-31 02:00A,-101
+        Stadtwerke,2027-10-31 02:00B,-100
+        Stadtwerke,2027-10-31 03:00,0
+        "Nord, AG",2027-03-28 01:00,8
+        "Nord, AG",2027-03-28 03:00,7
+        "Nord, AG",2027-10-31 02:00B,100
+
+        """,
+    }
+
+    expect powerhours("position trades") == CommandResult {
+      stdout: """
+        hour,kwh
+        2027-03-28 01:00,8
+        2027-03-28 03:00,7
+        2027-10-31 01:00,-101
+        2027-10-31 02:00A,-101
+        2027-10-31 02:00B,0
+        2027-10-31 03:00,0
+
+        """,
+    }
+  })
+}
