@@ -5,17 +5,18 @@ import ./rows { Refusal }
 
 const weekdays: [Str; 7] = ["Mon", "Tue", "Wed", "Thu", "Fri", "Sat", "Sun"]
 
-// Weekdays count from 0 for Monday. `last_day` is included, and `end_hour` isn't.
-data Block { first_day: Int, last_day: Int, start_hour: Int, end_hour: Int }
+// One row of the peak hours. Weekdays count from 0 for Monday. `last_day` is included, and
+// `end_hour` isn't.
+data Window { first_day: Int, last_day: Int, start_hour: Int, end_hour: Int }
 
-pub type PeakHours { blocks: List<Block> }
+pub type PeakHours { windows: List<Window> }
 
 // Whether a row has this hour, counted from the start of its week. 1970-01-05 was a Monday.
 pub spec fn PeakHours.is_peak(self, wall: Int) -> Bool {
   in_week = (wall - 4 * 24).floor_mod(7 * 24)
-  any block in @blocks {
-    block.first_day <= in_week / 24 <= block.last_day
-      and block.start_hour <= in_week % 24 < block.end_hour
+  any window in @windows {
+    window.first_day <= in_week / 24 <= window.last_day
+      and window.start_hour <= in_week % 24 < window.end_hour
   }
 }
 
@@ -24,8 +25,8 @@ pub fn PeakHours.has(self, wall: WallHour) -> Bool {
 
   weekday = (wall.day() + 3).floor_mod(7)  // 1970-01-01 was a Thursday.
   hour = wall.hour_of_day()
-  @blocks.any(block => {
-    block.first_day <= weekday <= block.last_day and block.start_hour <= hour < block.end_hour
+  @windows.any(window => {
+    window.first_day <= weekday <= window.last_day and window.start_hour <= hour < window.end_hour
   })
 }
 
@@ -45,7 +46,7 @@ fn read_time(text: Str) -> Int {
     else fail Refusal { message: "\"{text}\" isn't a whole hour from 00:00 to 24:00" }
 }
 
-fn read_block(row: Row) -> Block {
+fn read_window(row: Row) -> Window {
   (first_day, last_day) = read_days(row.days)
     else fail Refusal { message: "\"{row.days}\" isn't a day, or a range within Mon-Sun" }
   start_hour = read_time(row.from)
@@ -54,12 +55,12 @@ fn read_block(row: Row) -> Block {
     fail Refusal { message: "{row.to} isn't after {row.from}: use two rows to pass midnight" }
   }
 
-  Block { first_day, last_day, start_hour, end_hour }
+  Window { first_day, last_day, start_hour, end_hour }
 }
 
 pub fn read(text: Str) -> PeakHours {
-  var blocks = List<Block>()
-  rows.for_each<Row>(text, row => blocks.push(read_block(row)))
-  if blocks.is_empty() { fail Refusal { message: "there are no peak hours" } }
-  PeakHours { blocks }
+  var windows = List<Window>()
+  rows.for_each<Row>(text, row => windows.push(read_window(row)))
+  if windows.is_empty() { fail Refusal { message: "there are no peak hours" } }
+  PeakHours { windows }
 }
