@@ -4,7 +4,8 @@ import unicode
 import ./calendar { BlockEnd, LocalHour, Period }
 import ./clock_table { ClockTable, Hour }
 import ./peak { PeakHours }
-import ./rows { Refusal }
+import ./refusals { Refusal }
+import ./rows
 import ./trade { Hours, Side, Total, Trade, max_kwh }
 
 type Load = base | peak | offpeak

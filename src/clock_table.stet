@@ -1,7 +1,8 @@
 // The supplied table of clock changes, which ties what the clock shows to real hours.
 import csv
 import ./calendar { BlockEnd, Day, LocalHour, Mark, Period, WallHour }
-import ./rows { Refusal }
+import ./refusals { Refusal }
+import ./rows
 
 // A delivery hour, counted from 1970-01-01 00:00 UTC.
 pub type Hour = Int

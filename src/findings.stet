@@ -2,7 +2,7 @@
 import ./clock_table { ClockTable, Hour, Span }
 import ./explanations { Explanation }
 import ./profile { Profile }
-import ./rows { Refusal }
+import ./refusals { Refusal }
 import ./runs { Comparison }
 import ./trade { Trade }
 

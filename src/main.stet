@@ -7,8 +7,8 @@ import ./clock_table { ClockTable, Span }
 import ./findings { Finding }
 import ./listings
 import ./peak
+import ./refusals { Refusal }
 import ./report
-import ./rows { Refusal }
 import ./schedules { Schedules }
 import ./trade { Trade }
 

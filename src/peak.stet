@@ -1,7 +1,8 @@
 // The user's peak hours, which repeat each week by the local clock.
 import csv
 import ./calendar { WallHour }
-import ./rows { Refusal }
+import ./refusals { Refusal }
+import ./rows
 
 const weekdays: [Str; 7] = ["Mon", "Tue", "Wed", "Thu", "Fri", "Sat", "Sun"]
 

@@ -1,9 +1,7 @@
 // Reads the rows of an input file, and says on which line a mistake is.
 import csv
 import unicode
-
-// A mistake in the input, worded for the user.
-pub data Refusal { message: Text }
+import ./refusals { Refusal }
 
 const line_breaks = ascii_set("\r\n")
 

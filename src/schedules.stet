@@ -3,7 +3,8 @@ import csv
 import unicode
 import ./clock_table { ClockTable, Hour }
 import ./profile { Profile }
-import ./rows { Refusal }
+import ./refusals { Refusal }
+import ./rows
 import ./trade { max_kwh }
 
 pub type Schedules { pub readonly by_counterparty: Map<Text, Profile>, volume: Int }
