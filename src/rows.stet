@@ -2,31 +2,7 @@
 import csv
 import unicode
 import ./refusals { Refusal }
-
-const line_breaks = ascii_set("\r\n")
-
-fn has_line_break(cell: Str) -> Bool { cell.find_in(line_breaks) is not none }
-
-fn is_one_line(cells: [Text]) -> Bool { not cells.any(cell => has_line_break(cell)) }
-
-// Two stray quotes, such as ditto marks, make one valid cell of all that's between them. A row that
-// they hide has at least `width` cells.
-fn refuse_hidden_rows(reader: csv.Reader, width: Int) {
-  cells = reader.row
-  line = reader.line
-  if is_one_line(cells) { return }
-
-  harm = "so a stray quote may be hiding rows"
-  if cells.any(cell => has_line_break(cell) and cell.has(',')) {
-    fail Refusal { message: "line {line}: a cell has both a line break and a comma, {harm}" }
-  }
-
-  // With more such quotes, one cell can take the line break, and another a whole row's commas.
-  text = cells.join(",")
-  if text.split_in(line_breaks).count(part => part.count(",") + 1 >= width) > 1 {
-    fail Refusal { message: "line {line}: two of this row's lines could each be a row, {harm}" }
-  }
-}
+import ./stray_quotes
 
 // A named reader refuses any name that comes twice, so this numbers the header's extra columns.
 // Every row stays on its line.
@@ -48,7 +24,7 @@ pub fn for_each<Row: csv.Csv + Owned>(text: Str, handle: fn(Row) fails Refusal) 
     columns = csv.column_names<Row>()
     var header = csv.reader(text, ',')
     _ = header.next()
-    refuse_hidden_rows(header, header.row.size)
+    stray_quotes.check_row(header)
 
     numbered = number_extra_columns(text, header, columns)
     var reader = csv.named_reader(numbered, ',')
@@ -61,18 +37,16 @@ pub fn for_each<Row: csv.Csv + Owned>(text: Str, handle: fn(Row) fails Refusal) 
       }
     }
 
-    var has_one_line_row = false
     while reader.next() {
-      refuse_hidden_rows(reader, header.row.size)
-      has_one_line_row = has_one_line_row or is_one_line(reader.row)
+      stray_quotes.check_row(reader)
       row = reader.decode<Row>(csv.RecordOptions { trim_cells: true })
       handle(row) catch refusal {
         fail Refusal { message: "line {reader.line}: {refusal.message}" }
       }
     }
 
-    // A header that has swallowed a row is too wide, and only a row on one line would show that.
-    if not has_one_line_row { refuse_hidden_rows(header, columns.size) }
+    // This is only a suspicion, so any definite fault in a row is named first.
+    stray_quotes.check_header_width(header, columns.size)
   } catch e {
     fail match e {
       Refusal(refusal) => refusal
