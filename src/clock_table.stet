@@ -144,18 +144,20 @@ fn ClockTable.covers(self, day: Day) -> Bool {
   @first_day() <= day <= @last_day()
 }
 
-pub table Problem | message: Str {
-  not_covered     | "isn't between the first and the last change in the clock table"
-  skipped         | "doesn't exist, as the clocks go forward"
-  unmarked        | "comes twice, as the clocks go back: add A for the first or B for the second"
-  not_repeated    | "has a mark, but that hour comes only once"
-  ends_too_soon   | "doesn't end after it starts, and a block can't pass midnight"
+// The refusal for an hour or a period, written as `text`, with a day that the table doesn't cover.
+fn not_covered(text: Str) -> Refusal {
+  Refusal { message: "{text} isn't between the first and the last change in the clock table" }
 }
 
 // An hour has a mark exactly when the clock shows the same for its neighbor.
 pub spec fn ClockTable.mark_for(self, hour: Int) -> Mark? {
   if @shows(hour + 1) == @shows(hour) { return :first }
   if @shows(hour - 1) == @shows(hour) { :second } else { none }
+}
+
+// A refusal names the hour, which in a block tells the start from the end.
+fn refusal(local: LocalHour, reason: Str) -> Refusal {
+  Refusal { message: "{local.text()} {reason}" }
 }
 
 pub fn ClockTable.resolve(self, local: LocalHour) -> Hour {
@@ -174,9 +176,11 @@ pub fn ClockTable.resolve(self, local: LocalHour) -> Hour {
     }
   }
 
-  if not @covers(local.wall.day()) { fail Problem.not_covered }
+  if not @covers(local.wall.day()) { fail not_covered(local.text()) }
   hour = @first_hour_from(local.wall)
-  if @wall(hour) != local.wall { fail Problem.skipped }
+  if @wall(hour) != local.wall {
+    fail refusal(local, "doesn't exist, as the clocks go forward")
+  }
 
   is_repeated = @wall(hour + 1) == local.wall
 
@@ -188,17 +192,18 @@ pub fn ClockTable.resolve(self, local: LocalHour) -> Hour {
   }
 
   mark = local.mark else {
-    if is_repeated { fail Problem.unmarked }
-    return hour
+    if not is_repeated { return hour }
+    fail refusal(
+      local,
+      "comes twice, as the clocks go back: add A for the first or B for the second",
+    )
   }
 
-  if not is_repeated { fail Problem.not_repeated }
-  if mark is :first { hour } else { hour + 1 }
-}
+  if not is_repeated {
+    fail refusal(local, "has a mark, but that hour comes only once")
+  }
 
-// A refusal names the hour, which in a block tells the start from the end.
-fn ClockTable.resolve_or_refuse(self, local: LocalHour) -> Hour {
-  @resolve(local) catch problem { fail Refusal { message: "{local.text()} {problem.message}" } }
+  if mark is :first { hour } else { hour + 1 }
 }
 
 // Returns the hour as a user writes it, with a mark if it needs one.
@@ -211,17 +216,18 @@ pub fn ClockTable.local(self, hour: Hour) -> LocalHour {
   LocalHour { wall }
 }
 
-fn ClockTable.days(self, first: Day, end: Day) -> Span {
-  claim fails == not (@is_covered(first) and @is_covered(end - 1))
-  claim if succeeds {
+// Returns none if the table doesn't cover all of these days.
+fn ClockTable.days(self, first: Day, end: Day) -> Span? {
+  claim (result is none) == not (@is_covered(first) and @is_covered(end - 1))
+  claim if result is some(span) {
     every hour: Int {
-      (result.start <= hour < result.end) == (24 * first <= @shows(hour) < 24 * end)
+      (span.start <= hour < span.end) == (24 * first <= @shows(hour) < 24 * end)
     }
   }
 
-  claim if succeeds and end == first + 1 { 23 <= result.end - result.start <= 25 }
+  claim if result is some(span) and end == first + 1 { 23 <= span.end - span.start <= 25 }
 
-  if not (@covers(first) and @covers(end - 1)) { fail Problem.not_covered }
+  if not (@covers(first) and @covers(end - 1)) { return none }
   start = @first_hour_from(calendar.midnight(first))
   proof at_most_one_change(self, start, start + 25)
   Span { start, end: @first_hour_from(calendar.midnight(end)) }
@@ -237,7 +243,7 @@ pub spec fn ClockTable.is_span_of(self, span: Span, first: Int, last: Int) -> Bo
 pub fn ClockTable.hours_of(self, day: Day) -> Span {
   claim @is_span_of(result, day, day)
 
-  @days(day, day + 1) catch _ { panic("the table covers every hour that has been read") }
+  @days(day, day + 1) else panic("the table covers every hour that has been read")
 }
 
 pub spec fn ClockTable.is_named(self, hour: Int, local: LocalHour) -> Bool {
@@ -294,7 +300,7 @@ pub spec fn ClockTable.knows(self, period: Period) -> Bool {
 }
 
 // A block's start and end are never guessed, just as a single hour isn't.
-fn ClockTable.block(self, start: LocalHour, end: BlockEnd) -> Span {
+fn ClockTable.block(self, start: LocalHour, end: BlockEnd, text: Str) -> Span {
   claim succeeds == @knows(:block(start, end))
   claim if succeeds {
     every hour: Hour { result.has(hour) == @is_hour_of(:block(start, end), hour) }
@@ -310,9 +316,9 @@ fn ClockTable.block(self, start: LocalHour, end: BlockEnd) -> Span {
   }
 
   span = Span {
-    start: @resolve_or_refuse(start),
+    start: @resolve(start),
     end: match end {
-      :before(local) => @resolve_or_refuse(local)
+      :before(local) => @resolve(local)
       :end_of_day => @first_hour_from(calendar.midnight(start.wall.day() + 1))
     },
   }
@@ -322,11 +328,15 @@ fn ClockTable.block(self, start: LocalHour, end: BlockEnd) -> Span {
     proof reached_from(self, local, span.end)
   }
 
-  if span.end <= span.start { fail Problem.ends_too_soon }
+  if span.end <= span.start {
+    fail Refusal { message: "{text} doesn't end after it starts, and a block can't pass midnight" }
+  }
+
   span
 }
 
-fn ClockTable.span(self, period: Period) -> Span {
+// `text` is the period as it was written, for a refusal to quote.
+fn ClockTable.span(self, period: Period, text: Str) -> Span {
   claim succeeds == @knows(period)
   claim if succeeds {
     every hour: Hour { result.has(hour) == @is_hour_of(period, hour) }
@@ -340,8 +350,8 @@ fn ClockTable.span(self, period: Period) -> Span {
   }
 
   match period {
-    :days(first, end) => @days(first, end)
-    :block(start, end) => @block(start, end)
+    :days(first, end) => @days(first, end) else fail not_covered(text)
+    :block(start, end) => @block(start, end, text)
     :hour(local) => {
       start = @resolve(local)
       Span { start, end: start + 1 }
@@ -361,7 +371,7 @@ pub fn ClockTable.read_hour(self, text: Str) -> Hour {
 
   local = calendar.read_local_hour(text)
     else fail Refusal { message: "\"{text}\" isn't an hour such as 2027-10-31 14:00" }
-  @resolve_or_refuse(local)
+  @resolve(local)
 }
 
 pub fn ClockTable.read_period(self, text: Str) -> Span {
@@ -379,7 +389,7 @@ pub fn ClockTable.read_period(self, text: Str) -> Span {
       + "2027-10-31 08:00-12:00 or 2027-10-31 14:00",
   }
 
-  @span(period) catch Problem(problem) { fail Refusal { message: "{text} {problem.message}" } }
+  @span(period, text)
 }
 
 data Row { utc: Text, offset: Text }

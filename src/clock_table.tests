@@ -1,6 +1,15 @@
 import time
 import ./samples { german_rows, germany }
 
+// What a refusal says after the hour or the period that it's about.
+table Reason    | message: Str {
+  not_covered   | "isn't between the first and the last change in the clock table"
+  skipped       | "doesn't exist, as the clocks go forward"
+  unmarked      | "comes twice, as the clocks go back: add A for the first or B for the second"
+  not_repeated  | "has a mark, but that hour comes only once"
+  ends_too_soon | "doesn't end after it starts, and a block can't pass midnight"
+}
+
 fn hours_in(period: Str) -> Int { germany().read_period(period).size() }
 
 test hours_in {
@@ -33,19 +42,19 @@ test in_utc {
 }
 
 test "an hour is never guessed" {
-  (text, problem) = each(
-    ("2027-10-31 02:00", Problem.unmarked),
-    ("2027-03-28 02:00", Problem.skipped),
-    ("2027-03-28 02:00A", Problem.skipped),
-    ("2027-10-31 03:00B", Problem.not_repeated),
-    ("2026-10-25 02:00", Problem.not_covered),
-    ("2026-10-25", Problem.not_covered),
-    ("2028-03-26", Problem.not_covered),
-    ("2028-Q1", Problem.not_covered),
-    ("9999-12-31", Problem.not_covered),
+  (text, reason) = each(
+    ("2027-10-31 02:00", Reason.unmarked),
+    ("2027-03-28 02:00", Reason.skipped),
+    ("2027-03-28 02:00A", Reason.skipped),
+    ("2027-10-31 03:00B", Reason.not_repeated),
+    ("2026-10-25 02:00", Reason.not_covered),
+    ("2026-10-25", Reason.not_covered),
+    ("2028-03-26", Reason.not_covered),
+    ("2028-Q1", Reason.not_covered),
+    ("9999-12-31", Reason.not_covered),
   )
 
-  expect in_utc(text) == "{text} {problem.message}"
+  expect in_utc(text) == "{text} {reason.message}"
 }
 
 test "every hour of a quarter reads back as it's written" {
@@ -111,24 +120,24 @@ test "a block may end at 24:00 when the next day's 00:00 is skipped or repeated"
 }
 
 test "a block's start and end are never guessed" {
-  (day, times, named, problem) = each(
-    ("2027-10-31", "02:00-05:00", "02:00", Problem.unmarked),
-    ("2027-10-31", "00:00-02:00", "02:00", Problem.unmarked),
-    ("2027-10-31", "02:00A-02:00", "02:00", Problem.unmarked),
-    ("2027-03-28", "02:00-05:00", "02:00", Problem.skipped),
-    ("2027-03-28", "00:00-02:00", "02:00", Problem.skipped),
-    ("2027-10-31", "01:00A-05:00", "01:00A", Problem.not_repeated),
-    ("2027-10-31", "01:00-03:00B", "03:00B", Problem.not_repeated),
-    ("2026-10-25", "08:00-24:00", "08:00", Problem.not_covered),
-    ("2028-03-26", "00:00-01:00", "00:00", Problem.not_covered),
+  (day, times, named, reason) = each(
+    ("2027-10-31", "02:00-05:00", "02:00", Reason.unmarked),
+    ("2027-10-31", "00:00-02:00", "02:00", Reason.unmarked),
+    ("2027-10-31", "02:00A-02:00", "02:00", Reason.unmarked),
+    ("2027-03-28", "02:00-05:00", "02:00", Reason.skipped),
+    ("2027-03-28", "00:00-02:00", "02:00", Reason.skipped),
+    ("2027-10-31", "01:00A-05:00", "01:00A", Reason.not_repeated),
+    ("2027-10-31", "01:00-03:00B", "03:00B", Reason.not_repeated),
+    ("2026-10-25", "08:00-24:00", "08:00", Reason.not_covered),
+    ("2028-03-26", "00:00-01:00", "00:00", Reason.not_covered),
   )
 
-  expect in_utc("{day} {times}") == "{day} {named} {problem.message}"
+  expect in_utc("{day} {times}") == "{day} {named} {reason.message}"
 }
 
 test "a block must end after it starts" {
   times = each("22:00-06:00", "22:00-00:00", "08:00-08:00", "02:00B-02:00A", "02:00A-02:00A")
-  expect in_utc("2027-10-31 {times}") == "2027-10-31 {times} {Problem.ends_too_soon.message}"
+  expect in_utc("2027-10-31 {times}") == "2027-10-31 {times} {Reason.ends_too_soon.message}"
 }
 
 test "changes may be just two days apart" {
