@@ -3,7 +3,9 @@ import csv
 import unicode
 import ./calendar { BlockEnd, LocalHour, Period }
 import ./clock_table { ClockTable, Hour }
+import ./hour_names
 import ./peak { PeakHours }
+import ./periods
 import ./refusals { Refusal }
 import ./rows
 import ./trade { Hours, Side, Total, Trade, max_kwh }
@@ -20,7 +22,7 @@ spec fn is_delivered(
   clock: ClockTable,
   peak_hours: PeakHours?,
 ) -> Bool {
-  clock.is_hour_of(period, hour) and match load {
+  periods.is_hour_of(period, hour, clock) and match load {
     :base => true
     :peak => peak_hours is some(defined) and defined.is_peak(clock.shows(hour))
     :offpeak => peak_hours is some(defined) and not defined.is_peak(clock.shows(hour))
@@ -37,7 +39,7 @@ pub proof fn peak_and_offpeak_split_base(
   spec in_base = is_delivered(hour, period, :base, clock, peak_hours)
   spec in_peak = is_delivered(hour, period, :peak, clock, peak_hours)
   spec in_offpeak = is_delivered(hour, period, :offpeak, clock, peak_hours)
-  claim in_base == clock.is_hour_of(period, hour)
+  claim in_base == periods.is_hour_of(period, hour, clock)
   claim in_base == (in_peak or in_offpeak) and not (in_peak and in_offpeak)
 }
 
@@ -56,8 +58,8 @@ pub proof fn block_keeps_to_its_hours(
     is_delivered(each, :block(start, end), load, clock, peak_hours)
   }
 
-  claim if clock.is_named(edge, start) and hour < edge { trade.delivers(hour) == 0 }
-  claim if end is :before(local) and clock.is_named(edge, local) and hour >= edge {
+  claim if hour_names.is_named(edge, start, clock) and hour < edge { trade.delivers(hour) == 0 }
+  claim if end is :before(local) and hour_names.is_named(edge, local, clock) and hour >= edge {
     trade.delivers(hour) == 0
   }
 
@@ -65,16 +67,16 @@ pub proof fn block_keeps_to_its_hours(
     trade.delivers(hour) == 0
   }
 
-  if clock.is_named(edge, start) { clock_table.reached_from(clock, start, edge) }
-  if end is :before(local) and clock.is_named(edge, local) {
-    clock_table.reached_from(clock, local, edge)
+  if hour_names.is_named(edge, start, clock) { periods.reached_from(clock, start, edge) }
+  if end is :before(local) and hour_names.is_named(edge, local, clock) {
+    periods.reached_from(clock, local, edge)
   }
 }
 
 fn delivery_hours(period: Str, load: Load, clock: ClockTable, peak_hours: PeakHours?) -> Hours {
   claim any calendar.read_period(asked) returned answer {
     asked == period
-      and if answer is some(named) and clock.knows(named) {
+      and if answer is some(named) and periods.knows(named, clock) {
         every hour: Hour {
           (succeeds and result.has(hour)) == is_delivered(hour, named, load, clock, peak_hours)
         }
@@ -83,7 +85,7 @@ fn delivery_hours(period: Str, load: Load, clock: ClockTable, peak_hours: PeakHo
       }
   }
 
-  span = clock.read_period(period)
+  span = periods.read(period, clock)
   var hours = List<Hour>()
   for hour in span.start..span.end { hours.push(hour) }
   if load is not :base {

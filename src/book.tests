@@ -16,8 +16,8 @@ test hour_count {
 
 test "peak hours follow the local clock across a change" {
   hours = trades("T,A,buy,2027-03,peak,1")[0].hours
-  expect germany().local(hours[0]).text() == "2027-03-01 08:00"
-  expect germany().local(hours[hours.size - 1]).text() == "2027-03-31 19:00"
+  expect hour_names.write(hours[0], germany()) == "2027-03-01 08:00"
+  expect hour_names.write(hours[hours.size - 1], germany()) == "2027-03-31 19:00"
 }
 
 test "trades for one period keep their own loads" {

@@ -5,6 +5,7 @@ import ./calendar { Day }
 import ./clock_table { ClockTable, Span }
 import ./explanations { Explanation }
 import ./mistakes { Mistake, Search }
+import ./periods
 import ./runs { Comparison }
 import ./trade { Trade }
 
@@ -78,7 +79,7 @@ spec fn DayGroup.is_right(
 ) -> Bool {
   @first <= @last
     and (any span: Span {
-      clock.is_span_of(span, @first, @last)
+      periods.is_span_of(span, @first, @last, clock)
         and @differing_hours == comparison.count_differing(span.start, span.end)
     })
     and every day in @first..@last + 1 { @verdict.is_right_on(day, trades, comparison, clock) }
@@ -94,7 +95,7 @@ spec fn Verdict.is_right_on(
   any that_day: Comparison {
     identical(that_day.ours, comparison.ours)
       and identical(that_day.theirs, comparison.theirs)
-      and clock.is_span_of(that_day.period, day, day)
+      and periods.is_span_of(that_day.period, day, day, clock)
       and that_day.runs.size > 0
       and @is_right(trades, that_day, clock)
   }
@@ -140,7 +141,7 @@ fn judge_days(trades: [Trade], comparison: Comparison, clock: ClockTable) -> Lis
       }
     }
 
-    that_day = comparison.during(clock.hours_of(day))
+    that_day = comparison.during(periods.hours_of(day, clock))
     if that_day.agrees() { continue }
 
     differing_hours = that_day.differing_hours()

@@ -1,4 +1,6 @@
 import ./clock_table { Span }
+import ./hour_names
+import ./periods
 import ./profile { Profile }
 import ./samples { germany, trades }
 
@@ -7,7 +9,7 @@ const month = "M,A,sell,2027-10,peak,50001\n"
 const hour_sold = "H,A,sell,2027-10-31 02:00B,base,40\n"
 
 fn span_of(period: Str?) -> Span {
-  if period is some(text) { germany().read_period(text) } else { clock_table.all_time }
+  if period is some(text) { periods.read(text, germany()) } else { clock_table.all_time }
 }
 
 // Their schedule is the net of the trades as they have booked them.
@@ -54,7 +56,7 @@ test "a schedule that agrees needs no explanation" {
 
 // Lays both sides' quantities on the hours from `first`, with no trades to blame.
 fn shifts(first: Str, ours: [Int], theirs: [Int], period: Str? = none) -> Text {
-  start = germany().read_hour(first)
+  start = hour_names.read(first, germany())
   var our_profile = Profile {}, their_profile = Profile {}
   for index, kwh in ours { our_profile.kwh[start + index] = kwh }
   for index, kwh in theirs { their_profile.kwh[start + index] = kwh }
@@ -113,7 +115,7 @@ table Lossy     | ours: [Int; 5]  | theirs: [Int; 5] | edge: Int | found: Str {
 
 fn hours_after(hour: Str, count: Int) -> Text {
   clock = germany()
-  clock.local(clock.read_hour(hour) + count).text()
+  hour_names.write(hour_names.read(hour, clock) + count, clock)
 }
 
 test "power may be dropped or doubled up to one hour from a clock change" {
@@ -175,7 +177,7 @@ test "moving any stretch of our net by an hour is explained" (
   count: u8,
   shift: Shift,
 ) {
-  start = germany().read_hour(each(ordinary_day, "2027-10-31 00:00"))
+  start = hour_names.read(each(ordinary_day, "2027-10-31 00:00"), germany())
   first = Int(from) % net.size
   last = first + Int(count) % (net.size - first)
   var ours = Profile {}, theirs = Profile {}

@@ -2,6 +2,7 @@
 import csv
 import io
 import ./clock_table { ClockTable }
+import ./hour_names
 import ./profile
 import ./trade { Trade }
 
@@ -10,7 +11,7 @@ pub fn write_hours(trades: [Trade], clock: ClockTable, add: fn([u8]) fails io.Er
   var writer = csv.Writer.for_programs(',', line_ending: :lf)
   for trade in trades {
     for delivery in trade.deliveries() {
-      hour = clock.local(delivery.hour).text()
+      hour = hour_names.write(delivery.hour, clock)
       writer.write_row([trade.id, trade.counterparty, hour, "{delivery.kwh}"])
     }
 
@@ -25,7 +26,7 @@ pub fn write_net(trades: [Trade], clock: ClockTable, add: fn([u8]) fails io.Erro
   for counterparty, shared_trades in trades.group_by(trade => trade.counterparty) {
     net = profile.net(shared_trades)
     for hour in net.kwh.keys().sorted() {
-      writer.write_row([counterparty, clock.local(hour).text(), "{net.at(hour)}"])
+      writer.write_row([counterparty, hour_names.write(hour, clock), "{net.at(hour)}"])
     }
 
     add(writer.take_text())
@@ -35,5 +36,5 @@ pub fn write_net(trades: [Trade], clock: ClockTable, add: fn([u8]) fails io.Erro
 pub fn write_position(trades: [Trade], clock: ClockTable, add: fn([u8]) fails io.Error) {
   add("hour,kwh\n")
   net = profile.net(trades)
-  for hour in net.kwh.keys().sorted() { add("{clock.local(hour).text()},{net.at(hour)}\n") }
+  for hour in net.kwh.keys().sorted() { add("{hour_names.write(hour, clock)},{net.at(hour)}\n") }
 }

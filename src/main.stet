@@ -7,6 +7,7 @@ import ./clock_table { ClockTable, Span }
 import ./findings { Finding }
 import ./listings
 import ./peak
+import ./periods
 import ./refusals { Refusal }
 import ./report
 import ./schedules { Schedules }
@@ -47,7 +48,7 @@ fn read_file<T: Owned>(file: cli.File, parse: fn(Str) -> T fails Refusal) -> T {
 
 fn compared_period(options: Check, clock: ClockTable) -> Span {
   some(period) = options.period else return clock_table.all_time
-  clock.read_period(period) catch refusal {
+  periods.read(period, clock) catch refusal {
     fail Refusal { message: "--period: {refusal.message}" }
   }
 }

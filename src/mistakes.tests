@@ -1,9 +1,11 @@
+import ./hour_names
+import ./periods
 import ./profile { Profile }
 import ./samples { germany, trades }
 
 // One trade of 5 kWh at 01:00, against their quantities from 00:00 on.
 fn against_one_trade(theirs: [Int]) -> Comparison {
-  midnight = germany().read_hour("2027-06-01 00:00")
+  midnight = hour_names.read("2027-06-01 00:00", germany())
   var schedule = Profile {}
   for index, kwh in theirs { schedule.kwh[midnight + index] = kwh }
   Comparison(profile.net(trades(one_trade)), schedule, clock_table.all_time)
@@ -33,7 +35,7 @@ test "a trade is only blamed from outside the period if it's an hour away" {
     After,A,buy,2027-06-02 00:00,base,7
     """)
   theirs = trades("1,A,buy,2027-06-01 00:00,base,5\n2,A,buy,2027-06-01 23:00,base,7")
-  day = germany().read_period("2027-06-01")
+  day = periods.read("2027-06-01", germany())
   comparison = Comparison(profile.net(ours), profile.net(theirs), day)
   expect Search(ours, comparison).pairs(9)
     == [[Mistake { row: 1, slip: :shifted(:late) }, Mistake { row: 2, slip: :shifted(:early) }]]

@@ -1,3 +1,4 @@
+import ./hour_names
 import ./samples { germany, trades }
 
 test "a quarter that's bought is netted against a month, a day and an hour that are sold" {
@@ -17,6 +18,6 @@ test "a quarter that's bought is netted against a month, a day and an hour that 
     ("2028-01-01 00:00", 0),
   )
 
-  expect profile.at(germany().read_hour(hour)) == kwh
+  expect profile.at(hour_names.read(hour, germany())) == kwh
   expect profile.kwh.values().sum() == 2209000 - 149000 - 750 - 4
 }

@@ -5,6 +5,7 @@ import ./clock_table { ClockTable, Span }
 import ./diagnoses { Cause, DayGroup, Verdict }
 import ./explanations { Explanation }
 import ./findings { Finding }
+import ./hour_names
 import ./profile { Profile }
 import ./runs { Comparison }
 import ./trade { Trade }
@@ -22,8 +23,8 @@ fn run_table(comparison: Comparison, clock: ClockTable) -> Text {
 
   for run in comparison.runs {
     lines.push([
-      clock.local(run.span.start).text(),
-      clock.local(run.span.end - 1).text(),
+      hour_names.write(run.span.start, clock),
+      hour_names.write(run.span.end - 1, clock),
       "{run.span.size()}",
       "{total(comparison.ours, run.span)}",
       "{total(comparison.theirs, run.span)}",
@@ -55,13 +56,18 @@ fn wording(explanation: Explanation, clock: ClockTable) -> Text {
     :trade(id, :reversed) => "they have trade {id} on the wrong side"
     :trade(id, :shifted(shift)) => "they have trade {id} one hour {shift.name}"
     :schedule(span, shift) => {
-      first = clock.local(span.start).text()
-      last = clock.local(span.end - 1).text()
+      first = hour_names.write(span.start, clock)
+      last = hour_names.write(span.end - 1, clock)
       "from {first} to {last} they have everything one hour {shift.name}"
     }
     :moved(span, shift) => {
-      first = clock.local(span.start).text()
-      hours = if span.size() == 1 { first } else { "{first} to {clock.local(span.end - 1).text()}" }
+      first = hour_names.write(span.start, clock)
+      hours = if span.size() == 1 {
+        first
+      } else {
+        "{first} to {hour_names.write(span.end - 1, clock)}"
+      }
+
       "they have moved all of {hours} one hour {shift.name}"
     }
   }

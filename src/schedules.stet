@@ -2,6 +2,7 @@
 import csv
 import unicode
 import ./clock_table { ClockTable, Hour }
+import ./hour_names
 import ./profile { Profile }
 import ./refusals { Refusal }
 import ./rows
@@ -27,7 +28,7 @@ fn Schedules.add(edit self, row: Row, clock: ClockTable) {
 
   // A row fills one hour of its own counterparty's schedule, and never replaces another row.
   claim if succeeds {
-    any ClockTable.read_hour(_, text) returned named {
+    any hour_names.read(text, _) returned named {
       text == row.hour and (old self).listed(composed, named) is none and every name: Text {
         every hour: Hour {
           @listed(name, hour)
@@ -42,7 +43,7 @@ fn Schedules.add(edit self, row: Row, clock: ClockTable) {
   }
 
   counterparty = rows.name("counterparty", row.counterparty)
-  hour = clock.read_hour(row.hour)
+  hour = hour_names.read(row.hour, clock)
   kwh = read_quantity(row.kwh)
     else fail Refusal { message: "\"{row.kwh}\" isn't a whole number of kWh within ±10^18" }
 

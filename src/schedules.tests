@@ -8,7 +8,7 @@ fn from_files(files: [Str]) -> Schedules {
 
 test "a schedule may be in any order, and spread over files" {
   found = from_files(["A,2027-10-31 02:00B,-5\nB,2027-10-31 02:00A,6", "A,2027-10-31 02:00A,7"])
-  first = germany().read_hour("2027-10-31 02:00A")
+  first = hour_names.read("2027-10-31 02:00A", germany())
   expect found.by_counterparty["A"].kwh == Map.of_pairs([(first, 7), (first + 1, -5)])
   expect found.by_counterparty["B"].kwh == Map.of_pairs([(first, 6)])
 }

@@ -9,20 +9,21 @@ proof fn one_more_day(
   hours: Span,
   count: Int,
 ) {
-  require first < day and clock.is_span_of(hours, day, day)
+  require first < day and periods.is_span_of(hours, day, day, clock)
   require any span: Span {
-    clock.is_span_of(span, first, day - 1)
+    periods.is_span_of(span, first, day - 1, clock)
       and count == comparison.count_differing(span.start, span.end)
   }
 
   spec total = count + comparison.count_differing(hours.start, hours.end)
   claim any span: Span {
-    clock.is_span_of(span, first, day) and total == comparison.count_differing(span.start, span.end)
+    periods.is_span_of(span, first, day, clock)
+      and total == comparison.count_differing(span.start, span.end)
   }
 
   prove every span: Span {
-    if clock.is_span_of(span, first, day - 1) {
-      clock.is_span_of(Span { start: span.start, end: hours.end }, first, day)
+    if periods.is_span_of(span, first, day - 1, clock) {
+      periods.is_span_of(Span { start: span.start, end: hours.end }, first, day, clock)
         and comparison.count_differing(span.start, hours.end)
           == comparison.count_differing(span.start, span.end)
             + comparison.count_differing(hours.start, hours.end)
