@@ -2,20 +2,20 @@
 part proofs/mistakes
 
 import ./clock_table { Hour, Span }
-import ./explanations { Slip }
 import ./runs { Comparison }
+import ./slips { Slip }
 import ./trade { Trade }
 
 // `row` is the trade's position among our trades with the counterparty.
 pub data Mistake { row: Size, slip: Slip }
 
 // In the order in which they're reported.
-const slips: [Slip; 5] = [:omitted, :doubled, :reversed, :shifted(:early), :shifted(:late)]
+const all_slips: [Slip; 5] = [:omitted, :doubled, :reversed, :shifted(:early), :shifted(:late)]
 
 // What making this mistake would add to our net in an hour.
 spec fn Mistake.gap(self, trades: [Trade], hour: Int) -> Int {
   trade = trades.get(@row) else return 0
-  explanations.slip_gap(trade, @slip, hour)
+  slips.slip_gap(trade, @slip, hour)
 }
 
 spec fn explains_hour(
@@ -51,7 +51,7 @@ fn fits_hour(mistakes: [Mistake], trades: [Trade], comparison: Comparison, hour:
 
   not comparison.period.has(hour)
     or comparison.theirs.at(hour) - comparison.ours.at(hour)
-      == mistakes.sum(mistake => explanations.gap_from(trades[mistake.row], mistake.slip, hour))
+      == mistakes.sum(mistake => slips.gap_from(trades[mistake.row], mistake.slip, hour))
 }
 
 fn fits_near(mistakes: [Mistake], trades: [Trade], comparison: Comparison, trade: Trade) -> Bool {
@@ -118,8 +118,7 @@ spec fn weigh_slip(trade: Trade, slip: Slip, start: Hour, end: Hour) -> Int {
   decreases end - start
 
   if end <= start { return 0 }
-  weigh_slip(trade, slip, start, end - 1)
-    + weight(end - 1) * explanations.slip_gap(trade, slip, end - 1)
+  weigh_slip(trade, slip, start, end - 1) + weight(end - 1) * slips.slip_gap(trade, slip, end - 1)
 }
 
 spec fn Mistake.weighs(self, trades: [Trade], start: Hour, end: Hour) -> Int {
@@ -164,9 +163,7 @@ fn fingerprint_of_slip(trade: Trade, slip: Slip, span: Span) -> Fingerprint {
   claim result == weigh_slip(trade, slip, span.start, span.end)
 
   var total: Fingerprint = 0
-  for hour in span.start..span.end {
-    total += weight(hour) * explanations.gap_from(trade, slip, hour)
-  }
+  for hour in span.start..span.end { total += weight(hour) * slips.gap_from(trade, slip, hour) }
 
   total
 }
@@ -204,10 +201,10 @@ fn list_candidates(trades: [Trade], period: Span) -> List<Candidate> {
   for row, trade in trades {
     span = reach(trade, period)
     if span.start >= span.end { continue }
-    for done, slip in slips {
+    for done, slip in all_slips {
       invariant are_listed(candidates, trades, period, row)
       invariant every candidate in candidates { candidate.mistake.row <= row }
-      invariant every listed in slips[..done] {
+      invariant every listed in all_slips[..done] {
         any candidate in candidates { candidate.mistake == Mistake { row, slip: listed } }
       }
 
@@ -290,7 +287,7 @@ fn Search.complete(
 fn changes(mistake: Mistake, trades: [Trade], hour: Hour) -> Bool {
   claim result == (mistake.gap(trades, hour) != 0)
 
-  explanations.gap_from(trades[mistake.row], mistake.slip, hour) != 0
+  slips.gap_from(trades[mistake.row], mistake.slip, hour) != 0
 }
 
 // Whether `first`, a suspect and another candidate have the right fingerprint together. Those two

@@ -94,6 +94,11 @@ pub proof fn each_difference_is_in_one_run(comparison: Comparison, hour: Hour) {
 
 pub spec fn Comparison.gap_at(self, hour: Hour) -> Int { gap_at(@ours, @theirs, hour) }
 
+// Our quantity, even for an hour that a claim's arithmetic has taken beyond the range of Int.
+pub spec fn Comparison.our_kwh(self, hour: Int) -> Int {
+  if Int.min_value() <= hour <= Int.max_value() { @ours.at(hour) } else { 0 }
+}
+
 pub fn Comparison.new(take ours: Profile, take theirs: Profile, period: Span) -> Comparison {
   runs = between(ours, theirs, period, listed_hours(ours, theirs))
   Comparison { ours: Frozen.of(ours), theirs: Frozen.of(theirs), period, runs }

@@ -7,7 +7,7 @@ spec fn is_near(trade: Trade, hour: Int) -> Bool {
 
 proof fn slips_reach_one_hour(trade: Trade, slip: Slip, hour: Int) {
   claim if hour < trade.hours[0] - 1 or hour > trade.hours[trade.hours.size - 1] + 1 {
-    explanations.slip_gap(trade, slip, hour) == 0
+    slips.slip_gap(trade, slip, hour) == 0
   }
 }
 
@@ -30,7 +30,7 @@ proof fn only_the_reach_is_weighed(trade: Trade, slip: Slip, period: Span, span:
     == weigh_slip(trade, slip, span.start, span.end)
 
   prove every hour in period.start..period.end {
-    span.has(hour) or explanations.slip_gap(trade, slip, hour) == 0
+    span.has(hour) or slips.slip_gap(trade, slip, hour) == 0
   } by {
     // No slip changes anything more than an hour away from the trade.
     slips_reach_one_hour(trade, slip, hour)
