@@ -3,8 +3,9 @@ part proofs/diagnoses
 
 import ./calendar { Day }
 import ./clock_table { ClockTable, Span }
+import ./explain_search { Search }
 import ./explanations { Explanation }
-import ./mistakes { Mistake, Search }
+import ./mistakes { Mistake }
 import ./periods
 import ./runs { Comparison }
 import ./trade { Trade }

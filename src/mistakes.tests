@@ -1,24 +1,15 @@
 import ./hour_names
-import ./periods
 import ./profile { Profile }
 import ./samples { germany, trades }
 
-// One trade of 5 kWh at 01:00, against their quantities from 00:00 on.
-fn against_one_trade(theirs: [Int]) -> Comparison {
+pub const one_trade = "T,A,buy,2027-06-01 01:00,base,5"
+
+// That trade, against their quantities from 00:00 on.
+pub fn against_one_trade(theirs: [Int]) -> Comparison {
   midnight = hour_names.read("2027-06-01 00:00", germany())
   var schedule = Profile {}
   for index, kwh in theirs { schedule.kwh[midnight + index] = kwh }
   Comparison(profile.net(trades(one_trade)), schedule, clock_table.all_time)
-}
-
-const one_trade = "T,A,buy,2027-06-01 01:00,base,5"
-
-test "no trade is blamed for two mistakes" {
-  // These would be the trade twice and twice again, twice and late, and early and late and twice.
-  comparison = against_one_trade(each([0, 15, 0], [0, 5, 5], [5, 0, 5]))
-  ours = trades(one_trade)
-  search = Search(ours, comparison)
-  expect search.singles(9) == [] and search.pairs(9) == [] and search.triples(9) == []
 }
 
 // A search hardly ever gets this far with mistakes that don't fit.
@@ -26,17 +17,4 @@ test "mistakes only fit if the hours that agree still do" {
   late = [Mistake { row: 0, slip: :shifted(:late) }]
   expect fits(late, trades(one_trade), against_one_trade([0, 0, 5]))
   expect not fits(late, trades(one_trade), against_one_trade(each([0, 0, 0], [0, 5, 5], [1, 0, 5])))
-}
-
-test "a trade is only blamed from outside the period if it's an hour away" {
-  ours = trades("""
-    Far,A,buy,2027-05-31 22:00,base,5
-    Before,A,buy,2027-05-31 23:00,base,5
-    After,A,buy,2027-06-02 00:00,base,7
-    """)
-  theirs = trades("1,A,buy,2027-06-01 00:00,base,5\n2,A,buy,2027-06-01 23:00,base,7")
-  day = periods.read("2027-06-01", germany())
-  comparison = Comparison(profile.net(ours), profile.net(theirs), day)
-  expect Search(ours, comparison).pairs(9)
-    == [[Mistake { row: 1, slip: :shifted(:late) }, Mistake { row: 2, slip: :shifted(:early) }]]
 }

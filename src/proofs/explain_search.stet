@@ -1,9 +1,5 @@
 // Why the search's shortcuts never lose an explanation.
-part of mistakes
-
-spec fn is_near(trade: Trade, hour: Int) -> Bool {
-  any own in trade.hours { own - 1 <= hour <= own + 1 }
-}
+part of explain_search
 
 proof fn slips_reach_one_hour(trade: Trade, slip: Slip, hour: Int) {
   claim if hour < trade.hours[0] - 1 or hour > trade.hours[trade.hours.size - 1] + 1 {
@@ -39,15 +35,15 @@ proof fn only_the_reach_is_weighed(trade: Trade, slip: Slip, period: Span, span:
 
 proof fn weigh_one_more_hour(made: [Mistake], trades: [Trade], start: Hour, end: Hour) {
   require start < end
-  claim made.sum(mistake => mistake.weighs(trades, start, end))
-    == made.sum(mistake => mistake.weighs(trades, start, end - 1))
+  claim made.sum(mistake => weigh_mistake(mistake, trades, start, end))
+    == made.sum(mistake => weigh_mistake(mistake, trades, start, end - 1))
       + weight(end - 1) * made.sum(mistake => mistake.gap(trades, end - 1))
   decreases made.size
 
   if made.last() is some(last) {
     weigh_one_more_hour(made[..made.size - 1], trades, start, end)
-    prove last.weighs(trades, start, end)
-      == last.weighs(trades, start, end - 1) + weight(end - 1) * last.gap(trades, end - 1)
+    prove weigh_mistake(last, trades, start, end)
+      == weigh_mistake(last, trades, start, end - 1) + weight(end - 1) * last.gap(trades, end - 1)
   }
 }
 
@@ -60,7 +56,7 @@ proof fn fingerprints_add_up(
 ) {
   require every hour in start..end { explains_hour(made, trades, comparison, hour) }
   claim weigh_gaps(comparison, start, end)
-    == made.sum(mistake => mistake.weighs(trades, start, end))
+    == made.sum(mistake => weigh_mistake(mistake, trades, start, end))
   decreases end - start
 
   if start < end {
@@ -98,7 +94,7 @@ spec fn Search.lists(self, mistake: Mistake) -> Bool {
   0 <= at < @candidates.size
     and @candidates[at].mistake == mistake
     and @candidates[at].fingerprint
-      == mistake.weighs(@trades, @comparison.period.start, @comparison.period.end)
+      == weigh_mistake(mistake, @trades, @comparison.period.start, @comparison.period.end)
 }
 
 // An explanation that can't be shortened is made of candidates whose fingerprints add up.
@@ -109,7 +105,7 @@ proof fn shortest_is_listed(search: Search, made: List<Mistake>) {
   spec period = search.comparison.period
   claim every i in 0..made.size { search.lists(made[i]) }
   claim search.target
-    == made.sum(mistake => mistake.weighs(search.trades, period.start, period.end))
+    == made.sum(mistake => weigh_mistake(mistake, search.trades, period.start, period.end))
 
   prove every i in 0..made.size { is_in_reach(made[i], search.trades, period) } by {
     if not is_in_reach(made[i], search.trades, period) {
