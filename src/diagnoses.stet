@@ -5,63 +5,62 @@ import ./calendar { Day }
 import ./clock_table { ClockTable, Span }
 import ./explain_search { Search }
 import ./explanations { Explanation }
-import ./mistakes { Mistake }
+import ./mistakes
 import ./periods
 import ./runs { Comparison }
 import ./trade { Trade }
 
 const max_lines = 3
 
-// A shifted stretch or a move counts as one mistake, and never combines with others.
-pub type Cause = mistakes(List<Mistake>) | stretch(Explanation)
-
 // The first explanations with the fewest mistakes, and whether more of them fit.
-pub data Verdict { causes: List<Cause>, has_others: Bool }
+pub data Verdict { explanations: List<Explanation>, has_others: Bool }
 
-spec fn Cause.size(self) -> Int {
-  if self is :mistakes(made) { made.size } else { 1 }
+spec fn size(explanation: Explanation) -> Int {
+  if explanation is :mistakes(made) { made.size } else { 1 }
 }
 
-spec fn Cause.explains(self, trades: [Trade], comparison: Comparison, clock: ClockTable) -> Bool {
-  match self {
-    :mistakes(made) => 1 <= made.size <= 3 and mistakes.explains(made, trades, comparison)
-    :stretch(explanation) => explanations.is_stretch(explanation, comparison, clock)
+// Whether `explain` may give this for the differences.
+spec fn is_allowed(
+  explanation: Explanation,
+  trades: [Trade],
+  comparison: Comparison,
+  clock: ClockTable,
+) -> Bool {
+  if explanation is :mistakes(made) {
+    1 <= made.size <= 3 and mistakes.explains(made, trades, comparison)
+  } else {
+    explanation.is_stretch_or_move(comparison, clock)
   }
 }
 
-// Each cause explains the differences. If anything does, there's a cause, and none is longer.
+// Each explanation fits. If anything does, there's one, and none that's given is longer.
 spec fn Verdict.is_right(self, trades: [Trade], comparison: Comparison, clock: ClockTable) -> Bool {
   opaque
-  (every cause in @causes { cause.explains(trades, comparison, clock) }) and every other: Cause {
-    if other.explains(trades, comparison, clock) {
-      @causes.size > 0 and every cause in @causes { cause.size() <= other.size() }
+  (every given in @explanations { is_allowed(given, trades, comparison, clock) })
+    and every other: Explanation {
+      if is_allowed(other, trades, comparison, clock) {
+        @explanations.size > 0 and every given in @explanations { size(given) <= size(other) }
+      }
     }
-  }
 }
 
 fn judge(trades: [Trade], comparison: Comparison, clock: ClockTable) -> Verdict {
   require not comparison.agrees()
   claim result.is_right(trades, comparison, clock)
 
-  // With no trades to blame, `check`'s search finds just the stretches and moves.
-  stretches = explanations.find([], comparison, clock)
-  prove every each: Explanation {
-    stretches.has(each) == explanations.is_stretch(each, comparison, clock)
-  }
-
+  stretches_and_moves = explanations.stretches_and_moves(comparison, clock)
   prove not mistakes.can_explain(0, trades, comparison)
 
   search = Search(trades, comparison)
   wanted = max_lines + 1
   var found = search.singles(wanted)
-  if found.is_empty() and stretches.is_empty() {
+  if found.is_empty() and stretches_and_moves.is_empty() {
     found = search.pairs(wanted)
     if found.is_empty() { found = search.triples(wanted) }
   }
 
-  causes = found.map(made => Cause.mistakes(made)) + stretches.map(each => Cause.stretch(each))
-
-  Verdict { causes: causes.first_items(max_lines), has_others: causes.size > max_lines }
+  fitting = found.map(made => Explanation.mistakes(made)) + stretches_and_moves
+  Verdict { explanations: fitting.first_items(max_lines), has_others: fitting.size > max_lines }
 }
 
 // Consecutive days, from `first` to `last`, that each differ and have this verdict.
@@ -168,7 +167,7 @@ const hours_in_longest_day = 25
 pub fn diagnose(trades: [Trade], comparison: Comparison, clock: ClockTable) -> Diagnosis {
   require not comparison.agrees()
   claim result.verdict.is_right(trades, comparison, clock)
-  claim if result.verdict.causes.is_empty()
+  claim if result.verdict.explanations.is_empty()
       and comparison.period.end - comparison.period.start > 25 {
     are_right(result.days, trades, comparison, clock)
   } else {
@@ -177,6 +176,9 @@ pub fn diagnose(trades: [Trade], comparison: Comparison, clock: ClockTable) -> D
 
   verdict = judge(trades, comparison, clock)
   is_within_a_day = comparison.period.end <= comparison.period.start + hours_in_longest_day
-  if is_within_a_day or not verdict.causes.is_empty() { return Diagnosis { verdict, days: [] } }
+  if is_within_a_day or not verdict.explanations.is_empty() {
+    return Diagnosis { verdict, days: [] }
+  }
+
   Diagnosis { verdict, days: judge_days(trades, comparison, clock) }
 }

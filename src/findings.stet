@@ -1,4 +1,5 @@
 // Compares our trades with each counterparty's schedule.
+import ./check_search
 import ./clock_table { ClockTable, Hour, Span }
 import ./explanations { Explanation }
 import ./profile { Profile }
@@ -8,6 +9,7 @@ import ./trade { Trade }
 
 pub data Finding {
   counterparty: Text,
+  trades: List<Trade>,  // Ours with this counterparty, in the order of their rows.
   has_schedule: Bool,
   comparison: Comparison,
   explanations: List<Explanation>,
@@ -22,28 +24,34 @@ spec fn Finding.compares(
   clock: ClockTable,
 ) -> Bool {
   opaque
-  @has_schedule == (schedule is not none)
+  identical(@trades, trades)
+    and @has_schedule == (schedule is not none)
     and @comparison.period == period
     and (every hour: Hour {
       @comparison.ours.at(hour) == trades.sum(trade => trade.delivers(hour))
     })
     and (every hour: Hour { @comparison.theirs.at(hour) == (schedule?.at(hour) else 0) })
-    and explanations.names_the_right_trades(@explanations, trades, @comparison)
-    and explanations.names_the_right_stretches(@explanations, @comparison, clock)
+    and check_search.are_right(@explanations, trades, @comparison, clock)
 }
 
 fn compare(
   counterparty: Str,
-  trades: [Trade],
+  take trades: List<Trade>,
   schedule: Profile?,
   period: Span,
   clock: ClockTable,
 ) -> Finding {
-  claim result.counterparty == counterparty and result.compares(trades, schedule, period, clock)
+  claim result.counterparty == counterparty and result.compares(old trades, schedule, period, clock)
 
   comparison = Comparison(profile.net(trades), schedule else Profile {}, period)
-  found = explanations.find(trades, comparison, clock)
-  Finding { counterparty, has_schedule: schedule is not none, comparison, explanations: found }
+  found = check_search.find(trades, comparison, clock)
+  Finding {
+    counterparty,
+    trades,
+    has_schedule: schedule is not none,
+    comparison,
+    explanations: found,
+  }
 }
 
 spec fn trades_with(name: Str, trades: [Trade]) -> [Trade] {
@@ -119,9 +127,15 @@ pub fn compare_all(
     finding.compares(own_trades, schedules.get(finding.counterparty), period, clock)
   }
 
-  by_counterparty = group_trades(trades, schedules)
+  var by_counterparty = group_trades(trades, schedules)
   names = by_counterparty.keys().sorted()
   prove every name: Text { names.has(name) == by_counterparty.has(name) }
 
-  names.map(name => compare(name, by_counterparty[name], schedules.get(name), period, clock))
+  var found = List<Finding>()
+  for name in names {
+    own_trades = by_counterparty.swap_remove(name) else panic("each name comes once")
+    found.push(compare(name, own_trades, schedules.get(name), period, clock))
+  }
+
+  found
 }

@@ -112,10 +112,7 @@ fn run(options: Options) -> u8 {
     }
     :explain(_, files, limits) => {
       period = compared_period(limits, clock)
-      by_counterparty = trades.group_by(trade => trade.counterparty)
-      return check(trades, files, period, clock, finding => {
-        report.explain(finding, by_counterparty.get(finding.counterparty) else [], clock)
-      })
+      return check(trades, files, period, clock, finding => report.explain(finding, clock))
     }
   }
 

@@ -40,8 +40,25 @@ pub spec fn can_explain(count: Int, trades: [Trade], comparison: Comparison) -> 
   }
 }
 
-spec fn is_near(trade: Trade, hour: Int) -> Bool {
-  any own in trade.hours { own - 1 <= hour <= own + 1 }
+// What making all of these mistakes would add to our net in an hour.
+fn total_gap(mistakes: [Mistake], trades: [Trade], hour: Hour) -> Int {
+  claim result == mistakes.sum(mistake => mistake.gap(trades, hour))
+
+  mistakes.sum(mistake => slips.gap_from(trades[mistake.row], mistake.slip, hour))
+}
+
+fn fits_runs(mistakes: [Mistake], trades: [Trade], comparison: Comparison) -> Bool {
+  claim result == every run in comparison.runs {
+    every hour in run.span.start..run.span.end { explains_hour(mistakes, trades, comparison, hour) }
+  }
+
+  for run in comparison.runs {
+    for hour in run.span.start..run.span.end {
+      if total_gap(mistakes, trades, hour) != run.gap { return false }
+    }
+  }
+
+  true
 }
 
 fn fits_hour(mistakes: [Mistake], trades: [Trade], comparison: Comparison, hour: Hour) -> Bool {
@@ -49,23 +66,36 @@ fn fits_hour(mistakes: [Mistake], trades: [Trade], comparison: Comparison, hour:
     == (not comparison.period.has(hour) or explains_hour(mistakes, trades, comparison, hour))
 
   not comparison.period.has(hour)
-    or comparison.theirs.at(hour) - comparison.ours.at(hour)
-      == mistakes.sum(mistake => slips.gap_from(trades[mistake.row], mistake.slip, hour))
+    or total_gap(mistakes, trades, hour) == comparison.theirs.at(hour) - comparison.ours.at(hour)
 }
 
-fn fits_near(mistakes: [Mistake], trades: [Trade], comparison: Comparison, trade: Trade) -> Bool {
-  claim result == every hour in comparison.period.start..comparison.period.end {
-    not is_near(trade, hour) or explains_hour(mistakes, trades, comparison, hour)
+// Tries all of the mistakes in the hours that `one` could change: its trade's own, and those that
+// it's shifted to.
+fn fits_own_hours(
+  mistakes: [Mistake],
+  trades: [Trade],
+  comparison: Comparison,
+  one: Mistake,
+) -> Bool {
+  spec period = comparison.period
+  claim if result {
+    every hour in period.start..period.end {
+      one.gap(trades, hour) == 0 or explains_hour(mistakes, trades, comparison, hour)
+    }
   }
 
-  trade.hours.all(own => {
-    fits_hour(mistakes, trades, comparison, own - 1)
-      and fits_hour(mistakes, trades, comparison, own)
-      and fits_hour(mistakes, trades, comparison, own + 1)
+  claim if not result {
+    any hour in period.start..period.end { not explains_hour(mistakes, trades, comparison, hour) }
+  }
+
+  step = if one.slip is :shifted(shift) { shift.hours } else { 0 }
+  trades[one.row].hours.all(hour => {
+    fits_hour(mistakes, trades, comparison, hour)
+      and (step == 0 or fits_hour(mistakes, trades, comparison, hour + step))
   })
 }
 
-// Only the hours that differ, and those in or next to a mistaken trade, can fail to fit.
+// Only the hours that differ, and those that a mistake changes, can fail to fit.
 pub fn fits(mistakes: [Mistake], trades: [Trade], comparison: Comparison) -> Bool {
   claim result == explains(mistakes, trades, comparison)
 
@@ -73,23 +103,7 @@ pub fn fits(mistakes: [Mistake], trades: [Trade], comparison: Comparison) -> Boo
     if mistakes[i - 1].row >= mistakes[i].row { return false }
   }
 
-  for run in comparison.runs {
-    for hour in run.span.start..run.span.end {
-      if not fits_hour(mistakes, trades, comparison, hour) { return false }
-    }
-  }
-
-  if not mistakes.all(mistake => fits_near(mistakes, trades, comparison, trades[mistake.row])) {
-    return false
-  }
-
-  prove every run in comparison.runs {
-    every hour in run.span.start..run.span.end { explains_hour(mistakes, trades, comparison, hour) }
-  }
-
-  prove every hour in comparison.period.start..comparison.period.end {
-    explains_hour(mistakes, trades, comparison, hour)
-  }
-
-  true
+  // Nearly every wrong guess is ruled out by the first difference.
+  fits_runs(mistakes, trades, comparison)
+    and mistakes.all(one => fits_own_hours(mistakes, trades, comparison, one))
 }

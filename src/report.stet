@@ -2,10 +2,11 @@
 import unicode
 import ./calendar
 import ./clock_table { ClockTable, Span }
-import ./diagnoses { Cause, DayGroup, Verdict }
+import ./diagnoses { DayGroup, Verdict }
 import ./explanations { Explanation }
 import ./findings { Finding }
 import ./hour_names
+import ./mistakes { Mistake }
 import ./profile { Profile }
 import ./runs { Comparison }
 import ./trade { Trade }
@@ -49,27 +50,30 @@ fn headline(finding: Finding) -> Text {
   }
 }
 
-fn wording(explanation: Explanation, clock: ClockTable) -> Text {
-  match explanation {
-    :trade(id, :omitted) => "they have left out trade {id}"
-    :trade(id, :doubled) => "they have trade {id} twice"
-    :trade(id, :reversed) => "they have trade {id} on the wrong side"
-    :trade(id, :shifted(shift)) => "they have trade {id} one hour {shift.name}"
-    :schedule(span, shift) => {
-      first = hour_names.write(span.start, clock)
-      last = hour_names.write(span.end - 1, clock)
-      "from {first} to {last} they have everything one hour {shift.name}"
-    }
-    :moved(span, shift) => {
-      first = hour_names.write(span.start, clock)
-      hours = if span.size() == 1 {
-        first
-      } else {
-        "{first} to {hour_names.write(span.end - 1, clock)}"
-      }
+fn mistake_wording(mistake: Mistake, trades: [Trade]) -> Text {
+  claim result.contains(trades[mistake.row].id)
 
-      "they have moved all of {hours} one hour {shift.name}"
-    }
+  id = trades[mistake.row].id
+  match mistake.slip {
+    :omitted => "they have left out trade {id}"
+    :doubled => "they have trade {id} twice"
+    :reversed => "they have trade {id} on the wrong side"
+    :shifted(shift) => "they have trade {id} one hour {shift.name}"
+  }
+}
+
+// As in "08:00 to 11:00", with their dates, or just the one hour.
+fn span_wording(span: Span, clock: ClockTable) -> Text {
+  first = hour_names.write(span.start, clock)
+  if span.size() == 1 { first } else { "{first} to {hour_names.write(span.end - 1, clock)}" }
+}
+
+fn wording(explanation: Explanation, trades: [Trade], clock: ClockTable) -> Text {
+  match explanation {
+    :mistakes(made) => made.map(mistake => mistake_wording(mistake, trades)).join("; ")
+    :shifted_stretch(span, shift) =>
+      "from {span_wording(span, clock)} they have everything one hour {shift.name}"
+    :move(span, shift) => "they have moved all of {span_wording(span, clock)} one hour {shift.name}"
   }
 }
 
@@ -83,8 +87,9 @@ pub fn describe(finding: Finding, clock: ClockTable) -> Text {
   if finding.comparison.agrees() { return text }
   for line in run_table(finding.comparison, clock).lines() { text.add("  {line}\n") }
   for index, explanation in finding.explanations {
-    kind = if explanation is :trade(_, :omitted) { "an omitted trade" } else { "a shifted hour" }
-    text.add("  {explanation_line(index, kind, wording(explanation, clock))}\n")
+    is_omission = explanation is :mistakes([only]) and only.slip is :omitted
+    kind = if is_omission { "an omitted trade" } else { "a shifted hour" }
+    text.add("  {explanation_line(index, kind, wording(explanation, finding.trades, clock))}\n")
   }
 
   if finding.explanations.is_empty() {
@@ -94,20 +99,14 @@ pub fn describe(finding: Finding, clock: ClockTable) -> Text {
   text
 }
 
-fn mistake_wordings(cause: Cause, trades: [Trade], clock: ClockTable) -> List<Text> {
-  match cause {
-    :mistakes(made) => made.map(each => wording(:trade(trades[each.row].id, each.slip), clock))
-    :stretch(explanation) => [wording(explanation, clock)]
-  }
-}
-
 fn verdict_lines(verdict: Verdict, trades: [Trade], clock: ClockTable) -> List<Text> {
-  if verdict.causes.is_empty() { return ["No explanation fits all of these hours."] }
+  if verdict.explanations.is_empty() { return ["No explanation fits all of these hours."] }
 
   var lines = List<Text>()
-  for index, cause in verdict.causes {
-    wordings = mistake_wordings(cause, trades, clock)
-    lines.push(explanation_line(index, wordings.size.with_noun("mistake"), wordings.join("; ")))
+  for index, explanation in verdict.explanations {
+    count = if explanation is :mistakes(made) { made.size } else { 1 }
+    words = wording(explanation, trades, clock)
+    lines.push(explanation_line(index, count.with_noun("mistake"), words))
   }
 
   if verdict.has_others { lines.push("Others fit too.") }
@@ -120,16 +119,16 @@ fn heading(group: DayGroup) -> Text {
   "{days}: differs in {hour_count(group.differing_hours)}"
 }
 
-// The report of `explain`. `trades` are ours with the finding's counterparty.
-pub fn explain(finding: Finding, trades: [Trade], clock: ClockTable) -> Text {
+// The report of `explain`.
+pub fn explain(finding: Finding, clock: ClockTable) -> Text {
   var text = "{finding.counterparty}: {headline(finding)}\n"
   if finding.comparison.agrees() or not finding.has_schedule { return text }
 
-  diagnosis = diagnoses.diagnose(trades, finding.comparison, clock)
-  for line in verdict_lines(diagnosis.verdict, trades, clock) { text.add("  {line}\n") }
+  diagnosis = diagnoses.diagnose(finding.trades, finding.comparison, clock)
+  for line in verdict_lines(diagnosis.verdict, finding.trades, clock) { text.add("  {line}\n") }
   for group in diagnosis.days {
     text.add("  {heading(group)}\n")
-    for line in verdict_lines(group.verdict, trades, clock) { text.add("    {line}\n") }
+    for line in verdict_lines(group.verdict, finding.trades, clock) { text.add("    {line}\n") }
   }
 
   text

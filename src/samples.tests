@@ -1,7 +1,8 @@
 // Inputs that several modules' tests share.
 import ./book
-import ./clock_table { ClockTable }
+import ./clock_table { ClockTable, Span }
 import ./peak
+import ./periods
 import ./trade { Trade }
 
 pub const german_changes = """
@@ -13,6 +14,11 @@ pub const german_changes = """
   """
 
 pub fn germany() -> ClockTable { clock_table.read(german_changes) }
+
+// The hours that are compared, with or without `--period`.
+pub fn span_of(period: Str?) -> Span {
+  if period is some(text) { periods.read(text, germany()) } else { clock_table.all_time }
+}
 
 // A longer stretch of the same table, for tests that drop some of it.
 pub const german_rows: List<Text> = [

@@ -10,7 +10,7 @@ pub table Shift | hours: Int {
 pub type Slip = omitted | doubled | reversed | shifted(Shift)
 
 // What the trade contributes to an hour of a schedule that has made this slip.
-pub spec fn scheduled(trade: Trade, slip: Slip, hour: Int) -> Int {
+spec fn scheduled(trade: Trade, slip: Slip, hour: Int) -> Int {
   match slip {
     :omitted => 0
     :doubled => 2 * trade.delivers(hour)
