@@ -5,6 +5,7 @@ import ./calendar { Day }
 import ./clock_table { ClockTable, Span }
 import ./explain_search { Search }
 import ./explanations { Explanation }
+import ./findings { Finding }
 import ./mistakes
 import ./periods
 import ./runs { Comparison }
@@ -164,21 +165,27 @@ pub data Diagnosis { verdict: Verdict, days: List<DayGroup> }
 
 const hours_in_longest_day = 25
 
-pub fn diagnose(trades: [Trade], comparison: Comparison, clock: ClockTable) -> Diagnosis {
-  require not comparison.agrees()
-  claim result.verdict.is_right(trades, comparison, clock)
-  claim if result.verdict.explanations.is_empty()
-      and comparison.period.end - comparison.period.start > 25 {
-    are_right(result.days, trades, comparison, clock)
-  } else {
-    result.days.is_empty()
+// Returns none if the schedule agrees or is missing, as `explain` then has nothing to add.
+pub fn diagnose(finding: Finding, clock: ClockTable) -> Diagnosis? {
+  spec period = finding.comparison.period
+  claim (result is not none) == (finding.has_schedule and finding.comparison.runs.size > 0)
+  claim if result is some(diagnosis) {
+    diagnosis.verdict.is_right(finding.trades, finding.comparison, clock)
   }
+
+  claim if result is some(diagnosis) {
+    if diagnosis.verdict.explanations.is_empty() and period.end - period.start > 25 {
+      are_right(diagnosis.days, finding.trades, finding.comparison, clock)
+    } else {
+      diagnosis.days.is_empty()
+    }
+  }
+
+  Finding { trades, comparison, has_schedule, .. } = finding
+  if comparison.agrees() or not has_schedule { return none }
 
   verdict = judge(trades, comparison, clock)
   is_within_a_day = comparison.period.end <= comparison.period.start + hours_in_longest_day
-  if is_within_a_day or not verdict.explanations.is_empty() {
-    return Diagnosis { verdict, days: [] }
-  }
-
-  Diagnosis { verdict, days: judge_days(trades, comparison, clock) }
+  needs_days = verdict.explanations.is_empty() and not is_within_a_day
+  Diagnosis { verdict, days: if needs_days { judge_days(trades, comparison, clock) } else { [] } }
 }

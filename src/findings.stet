@@ -1,7 +1,5 @@
 // Compares our trades with each counterparty's schedule.
-import ./check_search
-import ./clock_table { ClockTable, Hour, Span }
-import ./explanations { Explanation }
+import ./clock_table { Hour, Span }
 import ./profile { Profile }
 import ./refusals { Refusal }
 import ./runs { Comparison }
@@ -12,17 +10,10 @@ pub data Finding {
   trades: List<Trade>,  // Ours with this counterparty, in the order of their rows.
   has_schedule: Bool,
   comparison: Comparison,
-  explanations: List<Explanation>,
 }
 
-// The finding compares these trades with this schedule, and has the explanations that fit.
-spec fn Finding.compares(
-  self,
-  trades: [Trade],
-  schedule: Profile?,
-  period: Span,
-  clock: ClockTable,
-) -> Bool {
+// The finding compares these trades with this schedule.
+spec fn Finding.compares(self, trades: [Trade], schedule: Profile?, period: Span) -> Bool {
   opaque
   identical(@trades, trades)
     and @has_schedule == (schedule is not none)
@@ -31,7 +22,6 @@ spec fn Finding.compares(
       @comparison.ours.at(hour) == trades.sum(trade => trade.delivers(hour))
     })
     and (every hour: Hour { @comparison.theirs.at(hour) == (schedule?.at(hour) else 0) })
-    and check_search.are_right(@explanations, trades, @comparison, clock)
 }
 
 fn compare(
@@ -39,19 +29,11 @@ fn compare(
   take trades: List<Trade>,
   schedule: Profile?,
   period: Span,
-  clock: ClockTable,
 ) -> Finding {
-  claim result.counterparty == counterparty and result.compares(old trades, schedule, period, clock)
+  claim result.counterparty == counterparty and result.compares(old trades, schedule, period)
 
   comparison = Comparison(profile.net(trades), schedule else Profile {}, period)
-  found = check_search.find(trades, comparison, clock)
-  Finding {
-    counterparty,
-    trades,
-    has_schedule: schedule is not none,
-    comparison,
-    explanations: found,
-  }
+  Finding { counterparty, trades, has_schedule: schedule is not none, comparison }
 }
 
 spec fn trades_with(name: Str, trades: [Trade]) -> [Trade] {
@@ -106,12 +88,7 @@ pub fn refuse_if_empty(period: Span, trades: [Trade], schedules: Map<Text, Profi
 }
 
 // Returns a finding for everyone who has a trade or a schedule, in order of name.
-pub fn compare_all(
-  trades: [Trade],
-  schedules: Map<Text, Profile>,
-  period: Span,
-  clock: ClockTable,
-) -> List<Finding> {
+pub fn compare_all(trades: [Trade], schedules: Map<Text, Profile>, period: Span) -> List<Finding> {
   // Each of them is reported, and nobody else is.
   claim every name: Text {
     is_counterparty(name, trades, schedules)
@@ -124,7 +101,7 @@ pub fn compare_all(
   // A finding takes in all of that counterparty's trades and its schedule, and nobody else's.
   claim every finding in result {
     own_trades = trades_with(finding.counterparty, trades)
-    finding.compares(own_trades, schedules.get(finding.counterparty), period, clock)
+    finding.compares(own_trades, schedules.get(finding.counterparty), period)
   }
 
   var by_counterparty = group_trades(trades, schedules)
@@ -134,7 +111,7 @@ pub fn compare_all(
   var found = List<Finding>()
   for name in names {
     own_trades = by_counterparty.swap_remove(name) else panic("each name comes once")
-    found.push(compare(name, own_trades, schedules.get(name), period, clock))
+    found.push(compare(name, own_trades, schedules.get(name), period))
   }
 
   found

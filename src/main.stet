@@ -3,7 +3,9 @@ import cli
 import io
 import system
 import ./book
+import ./check_search
 import ./clock_table { ClockTable, Span }
+import ./diagnoses
 import ./findings { Finding }
 import ./listings
 import ./peak
@@ -24,14 +26,14 @@ type Command =
   | hours(trades: cli.File)  // list each trade's delivery hours
   | net(trades: cli.File)  // list the net with each counterparty, by the hour
   | position(trades: cli.File)  // list the net of all trades, by the hour
-  | check(trades: cli.File, schedules: Files, Check)  // compare the net with the schedules
-  | explain(trades: cli.File, schedules: Files, Check)  // name the mistakes in the schedules
+  | check(trades: cli.File, schedules: Files, Scope)  // compare the net with the schedules
+  | explain(trades: cli.File, schedules: Files, Scope)  // name the mistakes in the schedules
 
-data Check {
+data Scope {
   period: Text?,  // compare only this quarter, month, day, block or hour
 }
 
-Check is cli.Cli { period as "--period PERIOD" }
+Scope is cli.Cli { period as "--period PERIOD" }
 
 type Files = List<cli.File> where it.size > 0, "needs at least one file"
 
@@ -46,33 +48,23 @@ fn read_file<T: Owned>(file: cli.File, parse: fn(Str) -> T fails Refusal) -> T {
   parse(text) catch refusal { fail Refusal { message: "{file.text()}: {refusal.message}" } }
 }
 
-fn compared_period(options: Check, clock: ClockTable) -> Span {
-  some(period) = options.period else return clock_table.all_time
+fn compared_period(scope: Scope, clock: ClockTable) -> Span {
+  some(period) = scope.period else return clock_table.all_time
   periods.read(period, clock) catch refusal {
     fail Refusal { message: "--period: {refusal.message}" }
   }
 }
 
-// Does the work of `check` and `explain`, which differ only in how they describe a finding.
-fn check(
-  trades: [Trade],
-  files: [cli.File],
-  period: Span,
-  clock: ClockTable,
-  describe: fn(Finding) -> Text,
-) -> u8 {
-  // The exit code is 0 if every finding agrees, and otherwise 1.
+// Reads the schedules, and compares them with the trades.
+fn compare(trades: [Trade], files: [cli.File], period: Span, clock: ClockTable) -> List<Finding> {
   claim if succeeds {
-    any findings.compare_all(compared, _, hours, _) returned all {
-      compared == trades
-        and hours == period
-        and result
-          == if every finding in all { finding.comparison.runs.is_empty() } { 0 } else { 1 }
+    any findings.compare_all(compared, _, hours) returned all {
+      compared == trades and hours == period and identical(result, all)
     }
   }
 
   // There's never an all-clear, or any other report, if there was nothing to compare.
-  claim before findings.compare_all(compared, schedules, hours, _) {
+  claim before findings.compare_all(compared, schedules, hours) {
     findings.has_something(hours, compared, schedules)
   }
 
@@ -84,15 +76,43 @@ fn check(
   var received = Schedules.new()
   for file in files { read_file(file, text => received.read(text, clock)) }
   findings.refuse_if_empty(period, trades, received.by_counterparty)
-  found = findings.compare_all(trades, received.by_counterparty, period, clock)
-  io.with_stdout(add => for finding in found { add(describe(finding)) })
+  findings.compare_all(trades, received.by_counterparty, period)
+}
+
+fn print_check(found: [Finding], clock: ClockTable) {
+  claim before report.for_check(finding, given, _) {
+    check_search.are_right(given, finding.trades, finding.comparison, clock)
+  }
+
+  io.with_stdout(
+    add => for finding in found {
+      explanations = check_search.find(finding.trades, finding.comparison, clock)
+      add(report.for_check(finding, explanations, clock))
+    }
+  )
+}
+
+fn print_explain(found: [Finding], clock: ClockTable) {
+  io.with_stdout(
+    add => for finding in found {
+      add(report.for_explain(finding, diagnoses.diagnose(finding, clock), clock))
+    }
+  )
+}
+
+fn exit_code(found: [Finding]) -> u8 {
   if found.all(finding => finding.comparison.agrees()) { 0 } else { differs }
 }
 
 // All input is read before anything is printed, so a refusal never leaves half an answer.
 fn run(options: Options) -> u8 {
+  // The exit code is 0 if every finding agrees, and otherwise 1.
   claim if succeeds and options.command is :check(_, files, _) | :explain(_, files, _) {
-    any check(_, checked, _, _, _) returned code { checked == files and result == code }
+    any compare(_, compared, _, _) returned all {
+      compared == files
+        and result
+          == if every finding in all { finding.comparison.runs.is_empty() } { 0 } else { 1 }
+    }
   }
 
   clock = read_file(options.clock, text => clock_table.read(text))
@@ -106,13 +126,15 @@ fn run(options: Options) -> u8 {
     :hours(_) => io.with_stdout(add => listings.write_hours(trades, clock, add))
     :net(_) => io.with_stdout(add => listings.write_net(trades, clock, add))
     :position(_) => io.with_stdout(add => listings.write_position(trades, clock, add))
-    :check(_, files, limits) => {
-      period = compared_period(limits, clock)
-      return check(trades, files, period, clock, finding => report.describe(finding, clock))
+    :check(_, files, scope) => {
+      found = compare(trades, files, compared_period(scope, clock), clock)
+      print_check(found, clock)
+      return exit_code(found)
     }
-    :explain(_, files, limits) => {
-      period = compared_period(limits, clock)
-      return check(trades, files, period, clock, finding => report.explain(finding, clock))
+    :explain(_, files, scope) => {
+      found = compare(trades, files, compared_period(scope, clock), clock)
+      print_explain(found, clock)
+      return exit_code(found)
     }
   }
 

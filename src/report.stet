@@ -1,8 +1,8 @@
-// Words a finding for the trader.
+// Words a finding, and what explains it, for the trader.
 import unicode
 import ./calendar
 import ./clock_table { ClockTable, Span }
-import ./diagnoses { DayGroup, Verdict }
+import ./diagnoses { DayGroup, Diagnosis, Verdict }
 import ./explanations { Explanation }
 import ./findings { Finding }
 import ./hour_names
@@ -36,6 +36,7 @@ fn run_table(comparison: Comparison, clock: ClockTable) -> Text {
   unicode.format_table(lines, [:left, :left, :right, :right, :right, :right])
 }
 
+// `with_noun` would write "2,208 hours", but no number in a report has commas.
 fn hour_count(count: Int) -> Text {
   if count == 1 { "1 hour" } else { "{count} hours" }
 }
@@ -81,18 +82,17 @@ fn explanation_line(index: Int, kind: Str, words: Str) -> Text {
   "{if index == 0 { "Explained" } else { "Or" }} by {kind}: {words}."
 }
 
-// The report of `check`.
-pub fn describe(finding: Finding, clock: ClockTable) -> Text {
+pub fn for_check(finding: Finding, explanations: [Explanation], clock: ClockTable) -> Text {
   var text = "{finding.counterparty}: {headline(finding)}\n"
   if finding.comparison.agrees() { return text }
   for line in run_table(finding.comparison, clock).lines() { text.add("  {line}\n") }
-  for index, explanation in finding.explanations {
+  for index, explanation in explanations {
     is_omission = explanation is :mistakes([only]) and only.slip is :omitted
     kind = if is_omission { "an omitted trade" } else { "a shifted hour" }
     text.add("  {explanation_line(index, kind, wording(explanation, finding.trades, clock))}\n")
   }
 
-  if finding.explanations.is_empty() {
+  if explanations.is_empty() {
     text.add("  No shifted hour or single omitted trade explains this.\n")
   }
 
@@ -119,14 +119,11 @@ fn heading(group: DayGroup) -> Text {
   "{days}: differs in {hour_count(group.differing_hours)}"
 }
 
-// The report of `explain`.
-pub fn explain(finding: Finding, clock: ClockTable) -> Text {
+pub fn for_explain(finding: Finding, diagnosis: Diagnosis?, clock: ClockTable) -> Text {
   var text = "{finding.counterparty}: {headline(finding)}\n"
-  if finding.comparison.agrees() or not finding.has_schedule { return text }
-
-  diagnosis = diagnoses.diagnose(finding.trades, finding.comparison, clock)
-  for line in verdict_lines(diagnosis.verdict, finding.trades, clock) { text.add("  {line}\n") }
-  for group in diagnosis.days {
+  some(Diagnosis { verdict, days }) = diagnosis else return text
+  for line in verdict_lines(verdict, finding.trades, clock) { text.add("  {line}\n") }
+  for group in days {
     text.add("  {heading(group)}\n")
     for line in verdict_lines(group.verdict, finding.trades, clock) { text.add("    {line}\n") }
   }
