@@ -44,20 +44,37 @@ spec fn is_counterparty(name: Str, trades: [Trade], schedules: Map<Text, Profile
   schedules.has(name) or any trade in trades { trade.counterparty == name }
 }
 
-// Someone who has only a schedule gets an empty group.
-fn group_trades(trades: [Trade], schedules: Map<Text, Profile>) -> Map<Text, List<Trade>> {
-  claim every name: Text { result.has(name) == is_counterparty(name, trades, schedules) }
-  claim every name, group in result { identical(group, trades_with(name, trades)) }
+// Someone who has only a schedule gets an empty group. The trades are moved into their groups, as
+// `group_by` would copy the whole book.
+fn group_trades(take trades: List<Trade>, schedules: Map<Text, Profile>) -> Map<Text, List<Trade>> {
+  claim every name: Text {
+    result.has(name) == is_counterparty(name, old trades, schedules)
+  }
 
-  var groups = trades.group_by(trade => trade.counterparty)
+  claim every name, group in result { identical(group, trades_with(name, old trades)) }
+
+  var groups = Map<Text, List<Trade>>()
+  for done, trade in take trades {
+    invariant every name: Text {
+      groups.has(name) == any earlier in (old trades)[..done] { earlier.counterparty == name }
+    }
+
+    invariant every name, group in groups {
+      identical(group, trades_with(name, (old trades)[..done]))
+    }
+
+    edit group = groups.get_or_insert(trade.counterparty, [])
+    group.push(trade)
+  }
+
   for name, _ in schedules {
     invariant every other: Text {
       groups.has(other)
         == ((schedules.has(other) and not _rest.has(other))
-          or any trade in trades { trade.counterparty == other })
+          or any trade in old trades { trade.counterparty == other })
     }
 
-    invariant every other, group in groups { identical(group, trades_with(other, trades)) }
+    invariant every other, group in groups { identical(group, trades_with(other, old trades)) }
 
     _ = groups.get_or_insert(name, [])
   }
@@ -88,10 +105,14 @@ pub fn refuse_if_empty(period: Span, trades: [Trade], schedules: Map<Text, Profi
 }
 
 // Returns a finding for everyone who has a trade or a schedule, in order of name.
-pub fn compare_all(trades: [Trade], schedules: Map<Text, Profile>, period: Span) -> List<Finding> {
+pub fn compare_all(
+  take trades: List<Trade>,
+  schedules: Map<Text, Profile>,
+  period: Span,
+) -> List<Finding> {
   // Each of them is reported, and nobody else is.
   claim every name: Text {
-    is_counterparty(name, trades, schedules)
+    is_counterparty(name, old trades, schedules)
       == any finding in result { finding.counterparty == name }
   }
 
@@ -100,7 +121,7 @@ pub fn compare_all(trades: [Trade], schedules: Map<Text, Profile>, period: Span)
 
   // A finding takes in all of that counterparty's trades and its schedule, and nobody else's.
   claim every finding in result {
-    own_trades = trades_with(finding.counterparty, trades)
+    own_trades = trades_with(finding.counterparty, old trades)
     finding.compares(own_trades, schedules.get(finding.counterparty), period)
   }
 

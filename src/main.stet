@@ -56,10 +56,15 @@ fn compared_period(scope: Scope, clock: ClockTable) -> Span {
 }
 
 // Reads the schedules, and compares them with the trades.
-fn compare(trades: [Trade], files: [cli.File], period: Span, clock: ClockTable) -> List<Finding> {
+fn compare(
+  take trades: List<Trade>,
+  files: [cli.File],
+  period: Span,
+  clock: ClockTable,
+) -> List<Finding> {
   claim if succeeds {
     any findings.compare_all(compared, _, hours) returned all {
-      compared == trades and hours == period and identical(result, all)
+      compared == old trades and hours == period and identical(result, all)
     }
   }
 
