@@ -85,6 +85,12 @@ for day in DAYS:
                 blocks[f"{day} {times[start]}-{times[end]}", load].append(hour)
 
 Trade = collections.namedtuple("Trade", "id name sign period load total")
+TRADES_HEADER = "id,counterparty,side,period,load,kwh"
+SCHEDULE_HEADER = "counterparty,hour,kwh"
+
+
+def trades_with(name, trades):
+    return [trade for trade in trades if trade.name == name]
 
 
 def hours_of(period, load="base"):
@@ -103,7 +109,7 @@ def deliveries(trade):
 
 def write_trades(trades):
     """Writes trades.csv, and returns the net with each counterparty."""
-    write("trades.csv", "id,counterparty,side,period,load,kwh", [
+    write("trades.csv", TRADES_HEADER, [
         f"{id},{name},{'buy' if sign > 0 else 'sell'},{period},{load},{total}"
         for id, name, sign, period, load, total in trades
     ])
@@ -137,7 +143,7 @@ def expect_hours(trades):
 
 
 def expect_net_and_position(nets):
-    expect(["net", "trades.csv"], 0, ["counterparty,hour,kwh"] + schedule_rows(nets))
+    expect(["net", "trades.csv"], 0, [SCHEDULE_HEADER] + schedule_rows(nets))
     expect(["position", "trades.csv"], 0, ["hour,kwh"] + [
         f"{label[hour]},{sum(net[hour] for net in nets.values())}"
         for hour in sorted(set().union(*nets.values()))
@@ -262,25 +268,41 @@ def report(name, trades, ours, schedule, compared):
     ]
 
 
-def expect_check(trades, nets, schedules, period=None):
-    """Returns each counterparty's report."""
+def check_reports(trades, nets, schedules, period):
+    """Returns the lines that `check` should print for each counterparty."""
+    compared, reports = hour_range(period), {}
+    for name in sorted({*nets, *schedules}):
+        ours = nets.get(name, collections.Counter())
+        reports[name] = report(name, trades_with(name, trades), ours, schedules.get(name), compared)
+    return reports
+
+
+def exit_code(reports):
+    return 1 if any(len(lines) > 1 for lines in reports.values()) else 0
+
+
+def write_schedules(schedules):
+    """Spreads the rows over two files in any order, and returns their names."""
     rows = schedule_rows(schedules)
     random.shuffle(rows)
-    write("some.csv", "counterparty,hour,kwh", rows[::2])
-    write("more.csv", "counterparty,hour,kwh", rows[1::2])
+    write("some.csv", SCHEDULE_HEADER, rows[::2])
+    write("more.csv", SCHEDULE_HEADER, rows[1::2])
+    return ["some.csv", "more.csv"]
 
-    compared = hour_range(period)
-    reports = {}
-    for name in sorted({*nets, *schedules}):
-        own_trades = [trade for trade in trades if trade.name == name]
-        ours = nets.get(name, collections.Counter())
-        reports[name] = report(name, own_trades, ours, schedules.get(name), compared)
 
-    expect(
-        ["check", "trades.csv", "some.csv", "more.csv", *(["--period", period] if period else [])],
-        1 if any(len(lines) > 1 for lines in reports.values()) else 0,
-        [line for lines in reports.values() for line in lines],
-    )
+def command_line(command, files, period):
+    return [command, "trades.csv", *files, *(["--period", period] if period else [])]
+
+
+def expect_reports(reports, files, period):
+    lines = [line for lines in reports.values() for line in lines]
+    expect(command_line("check", files, period), exit_code(reports), lines)
+
+
+def expect_check(trades, nets, schedules, period=None):
+    """Returns each counterparty's report."""
+    reports = check_reports(trades, nets, schedules, period)
+    expect_reports(reports, write_schedules(schedules), period)
     return reports
 
 
@@ -353,26 +375,33 @@ def day_lines(trades, ours, theirs, compared):
         yield from (f"  {line}" for line in lines)
 
 
-def expect_explain(trades, nets, schedules, period=None):
-    """Compares the output exactly, and returns it."""
+def explain_lines(reports, trades, nets, schedules, period):
+    """Returns what `explain` should print, where `check` prints these reports."""
     compared, lines = hour_range(period), []
-    reports = expect_check(trades, nets, schedules, period)
     for name, (first_line, *table) in reports.items():
         lines.append(first_line)
         if table and name in schedules:
-            own_trades = [trade for trade in trades if trade.name == name]
             ours = nets.get(name, collections.Counter())
-            case = own_trades, ours, collections.Counter(schedules[name]), compared
+            case = trades_with(name, trades), ours, collections.Counter(schedules[name]), compared
             rest = explanation_lines(*case)
             if rest == [NOTHING_FITS] and len(period or "") < len("2027-10-31"):
                 rest += day_lines(*case)
             lines += [f"  {line}" for line in rest]
+    return lines
 
-    options = ["--period", period] if period else []
-    code, actual = run("explain", "trades.csv", "some.csv", "more.csv", *options)
+
+def expect_check_and_explain(trades, nets, schedules, period=None):
+    """Runs both commands on the same files, and returns what `explain` prints."""
+    files = write_schedules(schedules)
+    reports = check_reports(trades, nets, schedules, period)
+    expect_reports(reports, files, period)
+
+    # This output has no table, so even its spaces have to match.
+    lines = explain_lines(reports, trades, nets, schedules, period)
+    code, actual = run(*command_line("explain", files, period))
     for number, (got, wanted) in enumerate(itertools.zip_longest(actual, lines)):
         assert got == wanted, (period, lines[:number][-8:], got, wanted)
-    assert code == (1 if any(len(report) > 1 for report in reports.values()) else 0), code
+    assert code == exit_code(reports), code
     return "\n".join(lines)
 
 
@@ -454,7 +483,7 @@ def test_small_books(day):
     for name, hours in hours_by_name.items():
         schedule = collections.Counter(nets.get(name))
         for _ in range(random.choice([0, 1, 1, 1, 1, 2])):
-            make_mistake(schedule, [trade for trade in trades if trade.name == name], hours)
+            make_mistake(schedule, trades_with(name, trades), hours)
         sent = random.choices([list(schedule), hours_of(day), []], weights=[15, 4, 1])[0]
         if sent:
             schedules[name] = {hour: schedule[hour] for hour in sent}
@@ -468,6 +497,23 @@ def test_small_books(day):
             assert outcome in printed, (day, period, outcome)
     expect_check(trades, nets, schedules, label[hours_of(day)[3]])
     expect_check(trades, nets, nets)
+
+
+def small_trade(id, name, period, load):
+    """Most have 1 or 2 kWh in every hour, so that several explanations often fit."""
+    size = len(hours_of(period, load))
+    total = random.choice([size, 2 * size, random.randint(1, 9 * size)])
+    return Trade(id, name, random.choice([1, -1]), period, load, total)
+
+
+def mistaken_schedule(net, trades, hours):
+    """Makes mistakes in up to four of the trades, and at times one more of any kind in `hours`."""
+    schedule = collections.Counter(net)
+    for trade in random.sample(trades, min(len(trades), random.randint(0, 4))):
+        schedule.update(change_from(trade, *random.choice(MISTAKES)[1:]))
+    if random.random() < 0.3:
+        make_mistake(schedule, trades, hours)
+    return schedule
 
 
 def test_several_mistakes(day):
@@ -487,26 +533,18 @@ def test_several_mistakes(day):
                 load for load in ["base", "base", "peak", "offpeak"]
                 if any((period, load) in kind for kind in products)
             ])
-            size = len(hours_of(period, load))
-            total = random.choice([size, 2 * size, random.randint(1, 9 * size)])
-            sign = random.choice([1, -1])
-            trades.append(Trade(f"T{len(trades)}", name, sign, period, load, total))
+            trades.append(small_trade(f"T{len(trades)}", name, period, load))
     random.shuffle(trades)
     nets = write_trades(trades)
 
     schedules = {}
     for name, near in hours_by_name.items():
-        own_trades = [trade for trade in trades if trade.name == name]
-        schedule = collections.Counter(nets.get(name))
-        for trade in random.sample(own_trades, min(len(own_trades), random.randint(0, 4))):
-            schedule.update(change_from(trade, *random.choice(MISTAKES)[1:]))
-        if random.random() < 0.3:
-            make_mistake(schedule, own_trades, near)
+        schedule = mistaken_schedule(nets.get(name), trades_with(name, trades), near)
         if schedule and random.random() < 0.95:
             schedules[name] = schedule
 
     printed = "".join(
-        expect_explain(trades, nets, schedules, period)
+        expect_check_and_explain(trades, nets, schedules, period)
         for period in [None, day[:7], day, label[hours[0]]]
     )
     for outcome in [
@@ -516,7 +554,7 @@ def test_several_mistakes(day):
         "    Explained by 3 mistakes", f"    {NOTHING_FITS}",
     ]:
         assert re.search(outcome, printed), (day, outcome)
-    expect_explain(trades, nets, nets)
+    expect_check_and_explain(trades, nets, nets)
 
 
 def test_every_block():
@@ -534,7 +572,7 @@ def test_other_blocks_are_refused(day):
         period = f"{day} {start}-{end}"
         if (period, "base") not in blocks:
             row = f"T,C,buy,{period},base,9"
-            write("trades.csv", "id,counterparty,side,period,load,kwh", [row])
+            write("trades.csv", TRADES_HEADER, [row])
             result = call("hours", "trades.csv")
             assert (result.returncode, result.stdout) == (2, ""), period
             assert "trades.csv: line 2: " in result.stderr, period
@@ -546,23 +584,18 @@ def test_mistakes_in_blocks(day):
     choices = [(period, load) for period, load in blocks if period.startswith(day)]
     for number in range(100):
         for period, load in random.choices(choices, k=1 + number % 6):
-            size = len(hours_of(period, load))
-            total = random.choice([size, 2 * size, random.randint(1, 9 * size)])
-            sign = random.choice([1, -1])
-            trades.append(Trade(f"T{len(trades)}", f"C{number}", sign, period, load, total))
+            trades.append(small_trade(f"T{len(trades)}", f"C{number}", period, load))
     random.shuffle(trades)
     nets = write_trades(trades)
 
-    schedules = {name: net.copy() for name, net in nets.items()}
-    for name, schedule in schedules.items():
-        own_trades = [trade for trade in trades if trade.name == name]
-        for trade in random.sample(own_trades, min(len(own_trades), random.randint(0, 4))):
-            schedule.update(change_from(trade, *random.choice(MISTAKES)[1:]))
-        if random.random() < 0.3:
-            make_mistake(schedule, own_trades, hours)
+    schedules = {
+        name: mistaken_schedule(net, trades_with(name, trades), hours) for name, net in nets.items()
+    }
 
     periods = [f"{day} {times}" for times in ["00:00-24:00", "01:00-04:00", "07:00-21:00"]]
-    printed = "".join(expect_explain(trades, nets, schedules, each) for each in [None, *periods])
+    printed = "".join(
+        expect_check_and_explain(trades, nets, schedules, period) for period in [None, *periods]
+    )
     for outcome in [
         "agrees", "left out", "twice", "wrong side", "one hour early", "one hour late",
         "everything one hour", "by 2 mistakes", "by 3 mistakes", NOTHING_FITS,
@@ -578,11 +611,11 @@ def test_nothing_to_compare(day):
         trades = [Trade("T", "A", 1, label[hour], "base", 5) for hour in traded]
         nets, schedules = write_trades(trades), {"B": {hour: 0} for hour in listed}
         if any(hour in hour_range(period) for hour in traded + listed):
-            expect_explain(trades, nets, schedules, period)
+            expect_check_and_explain(trades, nets, schedules, period)
             continue
-        write("some.csv", "counterparty,hour,kwh", schedule_rows(schedules))
+        write("some.csv", SCHEDULE_HEADER, schedule_rows(schedules))
         for command in ["check", "explain"]:
-            result = call(command, "trades.csv", "some.csv", *(["--period", day] if period else []))
+            result = call(*command_line(command, ["some.csv"], period))
             assert (result.returncode, result.stdout) == (2, ""), (traded, listed, period)
             assert "nothing to compare" in result.stderr, result.stderr
 
