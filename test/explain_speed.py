@@ -4,6 +4,7 @@
 Those are a quarter with 2,000 trades for one counterparty, and a year with 20,000, with up to 100
 of them in any hour.
 """
+import collections
 import datetime
 import os
 import random
@@ -17,9 +18,48 @@ with open("clock.csv", "w") as file:
 with open("peak.csv", "w") as file:
     file.write("days,from,to\nMon-Fri,08:00,20:00\n")
 
-days = [str(datetime.date(2027, 7, 1) + datetime.timedelta(number)) for number in range(92)]
-hours = [f"{day} {hour:02}:00" for day in days for hour in range(24)]
+YEAR = [str(datetime.date(2027, 1, 1) + datetime.timedelta(number)) for number in range(365)]
+THIRD_QUARTER = [day for day in YEAR if "2027-07-01" <= day <= "2027-09-30"]
 NOTHING_FITS = "No explanation fits all of these hours."
+
+# What a trade delivers, and in how many hours.
+Product = collections.namedtuple("Product", "period load size")
+
+
+def quarter(number, load="base"):
+    base = [2159, 2184, 2208, 2209][number - 1]
+    peak = [64, 65, 66, 66][number - 1] * 12
+    size = {"base": base, "peak": peak, "offpeak": base - peak}[load]
+    return Product(f"2027-Q{number}", load, size)
+
+
+def whole_day(day):
+    return Product(day, "base", 24)
+
+
+def block(day, start, size):
+    return Product(f"{day} {start:02}:00-{start + size:02}:00", "base", size)
+
+
+def single_hours(days, times):
+    return [Product(f"{day} {hour:02}:00", "base", 1) for day in days for hour in times]
+
+
+def trade(product, kwh_each_hour):
+    return product.period, product.load, kwh_each_hour * product.size
+
+
+def even_trades(products):
+    """Each hour's quantity is even, so no mistakes add up to an odd difference."""
+    return [trade(product, 2 * random.randint(1, 10**9)) for product in products]
+
+
+def alike_trades(products):
+    return [trade(product, 2) for product in products]
+
+
+def alike_by_the_hundred(products):
+    return [trade(product, 2 + row // 100) for row, product in enumerate(products)]
 
 
 def run(*arguments):
@@ -41,7 +81,7 @@ def explain(title, ours, theirs, raised=()):
     assert len(ours) in (2000, 20_000)
     write_trades(theirs)
     net = dict(row.split(",")[1:] for row in run("net", "trades.csv")[1:])
-    net.update({hour: int(net.get(hour, 0)) + 1 for hour in raised})
+    net.update({hour.period: int(net.get(hour.period, 0)) + 1 for hour in raised})
     with open("schedule.csv", "w") as file:
         file.write("counterparty,hour,kwh\n")
         file.writelines(f"Nord,{hour},{kwh}\n" for hour, kwh in net.items())
@@ -57,117 +97,101 @@ def explain(title, ours, theirs, raised=()):
     return lines[1:]
 
 
-def left_out(opening, *numbers):
-    mistakes = "; ".join(f"they have left out trade T{number}" for number in numbers)
+def expect_nothing_fits(title, book, raised, heading):
+    lines = explain(f"{title}, nothing fits", book, book, raised)
+    assert lines == [f"  {NOTHING_FITS}", f"  {heading}", f"    {NOTHING_FITS}"], lines
+
+
+def left_out(opening, *rows):
+    mistakes = "; ".join(f"they have left out trade T{row}" for row in rows)
     return f"  {opening} by 3 mistakes: {mistakes}."
 
 
-def even_trades(periods, load="base"):
-    """Each hour's quantity is even, so no mistakes add up to an odd difference."""
-    size = {"base": 2208, "peak": 66 * 12, "offpeak": 2208 - 66 * 12}[load]
-    return [
-        (period, load, 2 * random.randint(1, 10**9) * {7: size, 10: 24, 16: 1}[len(period)])
-        for period in periods
-    ]
+def expect_last_three(title, book):
+    lines = explain(f"{title}, the last three left out", book, book[:-3])
+    assert lines == [left_out("Explained", *range(len(book) - 3, len(book)))], lines
 
 
-def even_block(day, start, size):
-    period = f"{day} {start:02}:00-{start + size:02}:00"
-    return period, "base", 2 * random.randint(1, 10**9) * size
+def expect_first_of_alike(title, book, omitted, first, second, third):
+    """Each omitted trade is one of a hundred alike, which begin at the three other rows.
+
+    So a million explanations fit.
+    """
+    theirs = [each for row, each in enumerate(book) if row not in omitted]
+    lines = explain(f"{title}, three alike left out", book, theirs)
+    assert lines == [
+        left_out("Explained", first, second, third),
+        left_out("Or", first, second, third + 1),
+        left_out("Or", first, second, third + 2),
+        "  Others fit too.",
+    ], lines
 
 
-one_day = hours[24:44] * 100
-books = {
-    "one day": even_trades(one_day),
-    "days": even_trades(random.choices(days, k=2000)),
-    "quarters and hours": even_trades(["2027-Q3"] * 99 + random.sample(hours, 1901)),
-    "peak and offpeak": even_trades(["2027-Q3"] * 99, "peak")
-        + even_trades(["2027-Q3"] * 99, "offpeak")
-        + even_trades(random.sample(hours, 1802)),
-    "alike hours": [(hour, "base", 2) for hour in one_day],
-    "alike quarters": [("2027-Q3", "base", 4416)] * 99 + [(h, "base", 2) for h in hours[:1901]],
-    "blocks": [even_block(days[n % 92], n % 13, random.randint(2, 12)) for n in range(2000)],
-    "blocks in two days": [even_block(days[n // 1000], n % 10 * 2, 2) for n in range(2000)],
-}
+def test_quarter():
+    days = THIRD_QUARTER
+    hours = single_hours(days, range(24))
+    one_day = single_hours([days[1]], range(20)) * 100
+    books = {
+        "one day": even_trades(one_day),
+        "days": even_trades(map(whole_day, random.choices(days, k=2000))),
+        "quarters and hours": even_trades([quarter(3)] * 99 + random.sample(hours, 1901)),
+        "peak and offpeak": even_trades([quarter(3, "peak")] * 99 + [quarter(3, "offpeak")] * 99)
+            + even_trades(random.sample(hours, 1802)),
+        "alike hours": alike_trades(one_day),
+        "alike quarters": alike_trades([quarter(3)] * 99 + hours[:1901]),
+        "blocks": even_trades(
+            block(days[n % 92], n % 13, random.randint(2, 12)) for n in range(2000)
+        ),
+        "blocks in two days": even_trades(
+            block(days[n // 1000], n % 10 * 2, 2) for n in range(2000)
+        ),
+    }
+    for title, book in books.items():
+        heading = "2027-07-01 to 2027-09-30: differs in 2208 hours"
+        expect_nothing_fits(f"a quarter: {title}", book, hours, heading)
 
-for title, book in books.items():
-    assert explain(f"{title}, nothing fits", book, book, raised=hours) == [
-        f"  {NOTHING_FITS}",
-        "  2027-07-01 to 2027-09-30: differs in 2208 hours",
-        f"    {NOTHING_FITS}",
-    ]
+    expect_last_three("a quarter: one day", books["one day"])
 
-book = books["one day"]
-assert explain("the last three", book, book[:-3]) == [left_out("Explained", 1997, 1998, 1999)]
-
-# A million explanations fit, and the first of them begins late in the file.
-book = [(hour, "base", 2 + index // 100) for index, hour in enumerate(sorted(one_day))]
-assert explain("alike", book, book[:1700] + book[1701:1800] + book[1801:1999]) == [
-    left_out("Explained", 1700, 1800, 1900),
-    left_out("Or", 1700, 1800, 1901),
-    left_out("Or", 1700, 1800, 1902),
-    "  Others fit too.",
-]
-
-# The rest are for a year. Its blocks start at 04:00 or later, clear of the clock changes.
-year = [str(datetime.date(2027, 1, 1) + datetime.timedelta(number)) for number in range(365)]
-blocks = [
-    even_block(random.choice(year), random.randint(4, 19), random.randint(1, 5))
-    for _ in range(20_000)
-]
-assert explain("a year of blocks, one hour off", blocks, blocks, raised=["2027-06-15 12:00"]) == [
-    f"  {NOTHING_FITS}",
-    "  2027-06-15: differs in 1 hour",
-    f"    {NOTHING_FITS}",
-]
+    # The first explanation begins late in the file.
+    book = alike_by_the_hundred(sorted(one_day))
+    expect_first_of_alike("a quarter", book, [1700, 1800, 1999], 1700, 1800, 1900)
 
 
-def even_quarters(count, load):
-    """Makes `count` trades for each quarter of the year."""
-    peak = [64 * 12, 65 * 12, 66 * 12, 66 * 12]
-    base = [2159, 2184, 2208, 2209]
-    sizes = {"base": base, "peak": peak, "offpeak": [b - p for b, p in zip(base, peak)]}[load]
-    return [
-        (f"2027-Q{index + 1}", load, 2 * random.randint(1, 10**9) * size)
-        for index, size in enumerate(sizes) for _ in range(count)
-    ]
+def every_quarter(count, load):
+    return [quarter(number, load) for number in [1, 2, 3, 4] for _ in range(count)]
 
 
-def even_hours(count, per_hour):
-    choices = [f"{day} {hour:02}:00" for day in year for hour in range(4, 24)] * per_hour
-    return even_trades(random.sample(choices, count))
+def test_year():
+    # Blocks and hours start at 04:00 or later, clear of the clock changes.
+    hours = single_hours(YEAR, range(4, 24))
+    crowded = single_hours(YEAR[:10], range(4, 24)) * 100
+    books = {
+        "blocks": even_trades(
+            block(random.choice(YEAR), random.randint(4, 19), random.randint(1, 5))
+            for _ in range(20_000)
+        ),
+        "crowded hours": even_trades(crowded),
+        "alike hours": alike_trades(crowded),
+        "quarters and hours": even_trades(every_quarter(97, "base"))
+            + even_trades(random.sample(hours * 3, 19_612)),
+        "peak and offpeak": even_trades(every_quarter(97, "peak") + every_quarter(97, "offpeak"))
+            + even_trades(random.sample(hours * 3, 19_224)),
+    }
+    noon, heading = single_hours(["2027-06-15"], [12]), "2027-06-15: differs in 1 hour"
+    expect_nothing_fits("a year: blocks with one hour off", books["blocks"], noon, heading)
+
+    # Every day differs at 08:00, where peak hours begin, so the most trades could be to blame.
+    for title, book in books.items():
+        heading = "2027-01-01 to 2027-12-31: differs in 365 hours"
+        expect_nothing_fits(f"a year: {title}", book, single_hours(YEAR, [8]), heading)
+
+    expect_last_three("a year: blocks", books["blocks"])
+
+    # The trades in the first hour that differs end the file.
+    book = alike_by_the_hundred(sorted(crowded, reverse=True))
+    omitted = [19_500, 19_700, 19_900]
+    expect_first_of_alike("a year", book, omitted, *omitted)
 
 
-# Every day differs at 08:00, where peak hours begin, so the most trades could be to blame.
-mornings = [f"{day} 08:00" for day in year]
-crowded = [f"{day} {hour:02}:00" for day in year[:10] for hour in range(4, 24)] * 100
-books = {
-    "blocks": blocks,
-    "crowded hours": even_trades(crowded),
-    "alike hours": [(hour, "base", 2) for hour in crowded],
-    "quarters and hours": even_quarters(97, "base") + even_hours(19_612, per_hour=3),
-    "peak and offpeak": even_quarters(97, "peak")
-        + even_quarters(97, "offpeak")
-        + even_hours(19_224, per_hour=3),
-}
-
-for title, book in books.items():
-    assert explain(f"a year of {title}, nothing fits", book, book, raised=mornings) == [
-        f"  {NOTHING_FITS}",
-        "  2027-01-01 to 2027-12-31: differs in 365 hours",
-        f"    {NOTHING_FITS}",
-    ]
-
-assert explain("a year's last three", blocks, blocks[:-3]) == [
-    left_out("Explained", 19_997, 19_998, 19_999)
-]
-
-# A million explanations fit, and the trades in the first hour that differs end the file.
-book = [(hour, "base", 2 + index // 100) for index, hour in enumerate(sorted(crowded)[::-1])]
-theirs = [trade for row, trade in enumerate(book) if row not in (19_500, 19_700, 19_900)]
-assert explain("a year's alike", book, theirs) == [
-    left_out("Explained", 19_500, 19_700, 19_900),
-    left_out("Or", 19_500, 19_700, 19_901),
-    left_out("Or", 19_500, 19_700, 19_902),
-    "  Others fit too.",
-]
+test_quarter()
+test_year()
